@@ -1,0 +1,3 @@
+// Reversible rubber sheet warps.
+
+pub module
