@@ -1,3 +1,7 @@
 // Reversible rubber sheet warps.
 
 pub module
+
+import ./src/fraction
+
+pub type Fraction = fraction.Fraction
