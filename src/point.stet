@@ -1,0 +1,121 @@
+// Exact points in the plane, and which way three of them turn.
+
+import big { Integer }
+import ./fraction { Fraction, divide_exactly }
+
+// The point (scaled_x / scale, scaled_y / scale). With one denominator for both coordinates, the
+// geometric tests need only whole numbers, and never reduce a fraction. The three numbers have no
+// common factor, so `==` compares positions.
+pub type Point {
+  internal readonly scaled_x: Integer,
+  internal readonly scaled_y: Integer,
+  internal readonly scale: Integer,
+}
+  claim @scale.value() > 0
+
+Point is Equal
+
+// Whether this point is (x / scale, y / scale).
+pub spec fn Point.is_ratio(self, x: Int, y: Int, scale: Int) -> Bool {
+  scale != 0
+    and @scaled_x.value() * scale == x * @scale.value()
+    and @scaled_y.value() * scale == y * @scale.value()
+}
+
+// Whether two points are at exactly the same position.
+pub spec fn Point.coincides(self, other: Point) -> Bool {
+  @is_ratio(other.scaled_x.value(), other.scaled_y.value(), other.scale.value())
+}
+
+pub fn Point.new(x: Fraction, y: Fraction) -> Point {
+  claim x.is_ratio(result.scaled_x.value(), result.scale.value())
+  claim y.is_ratio(result.scaled_y.value(), result.scale.value())
+
+  Point.ratio(
+    x.numerator.mul(y.denominator),
+    y.numerator.mul(x.denominator),
+    x.denominator.mul(y.denominator),
+  )
+}
+
+// Returns a point whose coordinates are whole numbers.
+pub fn Point.at(x: Int, y: Int) -> Point {
+  claim result.is_ratio(x, y, 1)
+
+  Point { scaled_x: Integer.from_int(x), scaled_y: Integer.from_int(y), scale: Integer.from_int(1) }
+}
+
+// Reads each coordinate as `Fraction.parse` does.
+pub fn Point.parse(x: Str, y: Str) -> Point? { Point(try Fraction.parse(x), try Fraction.parse(y)) }
+
+internal fn Point.ratio(x: Integer, y: Integer, scale: Integer) -> Point {
+  require not scale.is_zero()
+  claim result.is_ratio(x.value(), y.value(), scale.value())
+
+  common = scale.magnitude.gcd(x.magnitude).gcd(y.magnitude)
+  divisor = Integer.from_sign_and_magnitude(scale.negative, common)
+  Point {
+    scaled_x: divide_exactly(x, divisor),
+    scaled_y: divide_exactly(y, divisor),
+    scale: divide_exactly(scale, divisor),
+  }
+}
+
+pub fn Point.x(self) -> Fraction {
+  claim result.is_ratio(@scaled_x.value(), @scale.value())
+
+  Fraction.ratio(@scaled_x, @scale)
+}
+
+pub fn Point.y(self) -> Fraction {
+  claim result.is_ratio(@scaled_y.value(), @scale.value())
+
+  Fraction.ratio(@scaled_y, @scale)
+}
+
+// Prints as "(1/2, -3)".
+pub Point is Shown {
+  fn text(self) -> Text { "({@x()}, {@y()})" }
+}
+
+// Orders points by x, and then by y.
+internal fn Point.precedes(self, other: Point) -> Bool {
+  order = @scaled_x.mul(other.scale).compare(other.scaled_x.mul(@scale))
+  if order != 0 { order < 0 } else { @is_below(other) }
+}
+
+internal fn Point.is_below(self, other: Point) -> Bool {
+  @scaled_y.mul(other.scale).compare(other.scaled_y.mul(@scale)) < 0
+}
+
+// Twice the area of the triangle a, b, c, times the scales of the three points. It's positive if
+// they run counterclockwise, taking y to point up, and negative if they run clockwise.
+pub spec fn area(a: Point, b: Point, c: Point) -> Int {
+  a.scale.value() * cross(b, c) + b.scale.value() * cross(c, a) + c.scale.value() * cross(a, b)
+}
+
+spec fn cross(a: Point, b: Point) -> Int {
+  a.scaled_x.value() * b.scaled_y.value() - a.scaled_y.value() * b.scaled_x.value()
+}
+
+pub fn scaled_area(a: Point, b: Point, c: Point) -> Integer {
+  claim result.value() == area(a, b, c)
+
+  a.scale.mul(scaled_cross(b, c))
+    .add(b.scale.mul(scaled_cross(c, a)))
+    .add(c.scale.mul(scaled_cross(a, b)))
+}
+
+fn scaled_cross(a: Point, b: Point) -> Integer {
+  claim result.value() == cross(a, b)
+
+  a.scaled_x.mul(b.scaled_y).sub(a.scaled_y.mul(b.scaled_x))
+}
+
+// Returns 1 if c is to the left of the line from a to b, -1 if it's to the right, and 0 if it's on
+// that line.
+pub fn turn(a: Point, b: Point, c: Point) -> Int {
+  claim result == area(a, b, c).sign()
+
+  scaled_area(a, b, c).sign()
+}
