@@ -1,0 +1,117 @@
+// The affine transform that takes one triangle to another.
+
+import big { Integer }
+import ./point { Point, area, scaled_area, turn }
+
+part triangle_proofs
+
+pub data Triangle { a: read Point, b: read Point, c: read Point }
+
+pub spec fn Triangle.area(self) -> Int { area(@a, @b, @c) }
+
+// Returns 1 if the corners run counterclockwise, -1 if they run clockwise, and 0 if they're in
+// line.
+pub fn Triangle.sense(self) -> Int {
+  claim result == @area().sign()
+
+  turn(@a, @b, @c)
+}
+
+// Whether p is inside the triangle or on its outline.
+pub spec fn Triangle.holds(self, p: Point) -> Bool {
+  @area() != 0
+    and not @excludes(p)
+    and not @rotated().excludes(p)
+    and not @rotated().rotated().excludes(p)
+}
+
+// Whether the line through b and c separates p from a.
+spec fn Triangle.excludes(self, p: Point) -> Bool { area(p, @b, @c).sign() == -@area().sign() }
+
+spec fn Triangle.rotated(self) -> Triangle { Triangle { a: @b, b: @c, c: @a } }
+
+// Any point is a weighted mean of a triangle's corners, in which a's weight is `share / total`.
+spec fn Triangle.share(self, p: Point) -> Int { area(p, @b, @c) * @a.scale.value() }
+spec fn Triangle.total(self, p: Point) -> Int { @area() * p.scale.value() }
+
+spec fn has_same_weight(from: Triangle, p: Point, to: Triangle, q: Point) -> Bool {
+  from.share(p) * to.total(q) == to.share(q) * from.total(p)
+}
+
+// Whether q has the same three weights in `to` as p has in `from`.
+pub spec fn corresponds(from: Triangle, p: Point, to: Triangle, q: Point) -> Bool {
+  has_same_weight(from, p, to, q)
+    and has_same_weight(from.rotated(), p, to.rotated(), q)
+    and has_same_weight(from.rotated().rotated(), p, to.rotated().rotated(), q)
+}
+
+// Applies the affine transform that takes the corners of `from` to those of `to`. The corners of
+// `from` mustn't be in line.
+pub fn carry(p: Point, from: Triangle, to: Triangle) -> Point {
+  claim corresponds(from, p, to, result)
+
+  share_a = scaled_area(p, from.b, from.c).mul(from.a.scale)
+  share_b = scaled_area(p, from.c, from.a).mul(from.b.scale)
+  share_c = scaled_area(p, from.a, from.b).mul(from.c.scale)
+  image = to.mean(share_a, share_b, share_c)
+  proof mean_corresponds(from, p, to, image, share_a.value(), share_b.value(), share_c.value())
+  image
+}
+
+// Whether the corners' weights in p are in the ratio u : v : w.
+spec fn Triangle.has_weights(self, p: Point, u: Int, v: Int, w: Int) -> Bool {
+  @share(p) * (u + v + w) == u * @total(p)
+    and @rotated().share(p) * (u + v + w) == v * @total(p)
+    and @rotated().rotated().share(p) * (u + v + w) == w * @total(p)
+}
+
+// Returns the mean of the corners with these weights, whose sum mustn't be 0.
+fn Triangle.mean(self, u: Integer, v: Integer, w: Integer) -> Point {
+  claim @has_weights(result, u.value(), v.value(), w.value())
+
+  // Each corner is multiplied by the scales of the other two, to give them one denominator.
+  a = u.mul(@b.scale).mul(@c.scale)
+  b = v.mul(@c.scale).mul(@a.scale)
+  c = w.mul(@a.scale).mul(@b.scale)
+  mean = Point.ratio(
+    a.mul(@a.scaled_x).add(b.mul(@b.scaled_x)).add(c.mul(@c.scaled_x)),
+    a.mul(@a.scaled_y).add(b.mul(@b.scaled_y)).add(c.mul(@c.scaled_y)),
+    a.mul(@a.scale).add(b.mul(@b.scale)).add(c.mul(@c.scale)),
+  )
+
+  proof mean_has_weight(mean, @a, @b, @c, u.value(), v.value(), w.value())
+  proof mean_has_weight(mean, @b, @c, @a, v.value(), w.value(), u.value())
+  proof mean_has_weight(mean, @c, @a, @b, w.value(), u.value(), v.value())
+  mean
+}
+
+// A corner corresponds to its partner, and to no other point.
+pub proof fn corners_land(from: Triangle, p: Point, to: Triangle, q: Point) {
+  require from.area() != 0, to.area() != 0, corresponds(from, p, to, q)
+  claim if p == from.a { q.coincides(to.a) }
+  claim if p == from.b { q.coincides(to.b) }
+  claim if p == from.c { q.coincides(to.c) }
+
+  if p == from.a { image_is_unique(from, from.a, to, q, to.a) }
+  if p == from.b { image_is_unique(from, from.b, to, q, to.b) }
+  if p == from.c { image_is_unique(from, from.c, to, q, to.c) }
+}
+
+// Carrying a point there and back restores it exactly.
+pub proof fn round_trip(from: Triangle, p: Point, to: Triangle, there: Point, back: Point) {
+  require from.area() != 0, to.area() != 0
+  require corresponds(from, p, to, there), corresponds(to, there, from, back)
+  claim back.coincides(p)
+
+  image_is_unique(to, there, from, back, p)
+}
+
+// A point lands in the second triangle exactly when it started in the first.
+pub proof fn inside_stays_inside(from: Triangle, p: Point, to: Triangle, q: Point) {
+  require from.area() != 0, to.area() != 0, corresponds(from, p, to, q)
+  claim to.holds(q) == from.holds(p)
+
+  keeps_side(from, p, to, q)
+  keeps_side(from.rotated(), p, to.rotated(), q)
+  keeps_side(from.rotated().rotated(), p, to.rotated().rotated(), q)
+}
