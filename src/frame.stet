@@ -1,0 +1,61 @@
+// Landmarks, and the frame around them.
+
+import ./outline { Outline }
+import ./point { Point }
+
+// A pair of matching points: where a feature is on the old sheet, and where it belongs.
+pub data Landmark { source: Point, target: Point }
+
+// The edge of the sheet: a convex polygon on the source, and the one that it's stretched to.
+pub type Frame { internal readonly source: Outline, internal readonly target: Outline }
+  where source.corners.size == target.corners.size
+  claim @source.sense == 1
+
+pub type FrameError = source_not_convex | target_not_convex
+
+pub FrameError is Shown {
+  fn text(self) -> Text {
+    match self {
+      :source_not_convex => "the frame's source points aren't the corners of a convex polygon"
+      :target_not_convex => "the frame's target points aren't the corners of a convex polygon"
+    }
+  }
+}
+
+// Makes a frame from three or more corners and their partners, listed in order around it. The
+// targets may run the other way from the sources, as they do when y points down in a scan and up in
+// a map.
+pub fn Frame.new(corners: [Landmark]) -> Frame fails FrameError {
+  given = Outline.of(corners.map(corner => corner.source)) else fail :source_not_convex
+
+  // The corners are kept counterclockwise from the leftmost, so that a warp doesn't depend on how
+  // they were listed.
+  var first = 0
+  for i, corner in corners {
+    if corner.source.precedes(corners[first].source) { first = i }
+  }
+
+  count = corners.size
+  ordered = List.filled_by(count, i => corners[(first + i * given.sense).floor_mod(count)])
+  source = Outline.of(ordered.map(corner => corner.source)) else panic("it's the same polygon")
+  if source.sense != 1 { panic("the corners were put in counterclockwise order") }
+  target = Outline.of(ordered.map(corner => corner.target)) else fail :target_not_convex
+  Frame { source, target }
+}
+
+// Makes a frame that stays where it is, for a source and a target in the same coordinates.
+pub fn Frame.pinned(corners: [Point]) -> Frame fails FrameError {
+  Frame(corners.map(corner => Landmark { source: corner, target: corner }))
+}
+
+// Returns the corners and their partners, counterclockwise around the source.
+pub fn Frame.corners(self) -> List<Landmark> {
+  List.filled_by(@source.corners.size, i => {
+    Landmark { source: @source.corners[i], target: @target.corners[i] }
+  })
+}
+
+// Returns the four corners of the upright rectangle that has these two as opposite corners.
+pub fn rectangle(corner: Point, opposite: Point) -> List<Point> {
+  [corner, Point(opposite.x(), corner.y()), opposite, Point(corner.x(), opposite.y())]
+}

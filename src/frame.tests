@@ -1,0 +1,28 @@
+fn square() -> List<Point> { rectangle(Point.at(0, 0), Point.at(4, 4)) }
+
+fn paired(sources: [Point], targets: [Point]) -> List<Landmark> {
+  List.filled_by(sources.size, i => Landmark { source: sources[i], target: targets[i] })
+}
+
+expect square() == [Point.at(0, 0), Point.at(4, 0), Point.at(4, 4), Point.at(0, 4)]
+expect Frame.pinned(square()).corners() == paired(square(), square())
+
+test "corners may be listed from any one, in either direction" {
+  corners = paired(square(), rectangle(Point.at(10, 90), Point.at(50, 20)))
+  start = each(0..4)
+  rotated = corners[start..] + corners[..start]
+  expect Frame(rotated).corners() == corners and Frame(rotated.reversed()).corners() == corners
+}
+
+test "a frame has to be convex on both sides" {
+  dart = [Point.at(0, 0), Point.at(4, 0), Point.at(1, 1), Point.at(0, 4)]
+  bow_tie = [Point.at(0, 0), Point.at(4, 4), Point.at(4, 0), Point.at(0, 4)]
+  flat = rectangle(Point.at(0, 0), Point.at(4, 0))
+  bad = each(copy dart[..], copy bow_tie[..], flat)
+  expect Frame(paired(bad, square())) fails :source_not_convex
+  expect Frame(paired(square(), bad)) fails :target_not_convex
+}
+
+test "a frame needs three corners" {
+  expect Frame.pinned(square()[..each(0..3)]) fails :source_not_convex
+}
