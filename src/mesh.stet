@@ -1,0 +1,84 @@
+// How numbered vertices are joined into triangles. The source and the target share one mesh, so it
+// holds no positions.
+
+// A triangle of the mesh, counterclockwise on the source. Where one edge matters, it's a to b.
+pub data Face { a: Size, b: Size, c: Size }
+
+// Returns the face three times, once from each edge.
+pub fn Face.rotations(self) -> [Face; 3] {
+  [self, Face { a: @b, b: @c, c: @a }, Face { a: @c, b: @a, c: @b }]
+}
+
+pub type Mesh {
+  // For each directed edge, the third corner of the face on its left.
+  apexes: Map<(Size, Size), Size>,
+  // For each vertex, one face that has it as its first corner.
+  anchors: Map<Size, Face>,
+}
+
+// Returns a polygon of the vertices 0 to `corner_count - 1`, cut into a fan of triangles.
+pub fn Mesh.fan(corner_count: Size) -> Mesh {
+  var mesh = Mesh { apexes: Map(), anchors: Map() }
+  for c in 2..corner_count { mesh.add(Face { a: 0, b: c - 1, c }) }
+  mesh
+}
+
+// Returns the face to the left of the edge from a to b, if there is one.
+pub fn Mesh.face_on(self, a: Size, b: Size) -> Face? { Face { a, b, c: try @apexes.get((a, b)) } }
+
+pub fn Mesh.face_at(self, vertex: Size) -> Face {
+  @anchors.get(vertex) else panic("the vertex has been added")
+}
+
+// Returns the face on the other side of this one's first edge, or none if that's on the frame.
+pub fn Mesh.across(self, face: Face) -> Face? { @face_on(face.b, face.a) }
+
+pub fn Mesh.has(self, face: Face) -> Bool { @apexes.get((face.a, face.b)) == face.c }
+
+// Returns each face once, starting from its lowest vertex.
+pub fn Mesh.faces(self) -> List<Face> {
+  @apexes.filter_map(((a, b), c) => if a < b and a < c { Face { a, b, c } } else { none })
+}
+
+// Puts a new vertex inside a face, which becomes three.
+pub fn Mesh.split_face(edit self, face: Face, vertex: Size) {
+  for side in face.rotations() { @add(Face { ..side, c: vertex }) }
+}
+
+// Puts a new vertex on a face's first edge. The face on each side of it becomes two.
+pub fn Mesh.split_edge(edit self, face: Face, vertex: Size) {
+  if @across(face) is some(other) { @halve(other, vertex) }
+  @halve(face, vertex)
+}
+
+fn Mesh.halve(edit self, face: Face, vertex: Size) {
+  _ = @apexes.swap_remove((face.a, face.b))
+  @add(Face { ..face, a: vertex })
+  @add(Face { ..face, b: vertex })
+}
+
+// Two faces that share an edge, and the two that would replace them if it were swapped for the
+// other diagonal. In each face, the first edge is the diagonal.
+pub data Flip { before: [Face; 2], after: [Face; 2] }
+
+pub fn Flip.reversed(self) -> Flip { Flip { before: @after, after: @before } }
+
+// Returns the flip of a face's first edge, or none if that's on the frame.
+pub fn Mesh.flip_of(self, face: Face) -> Flip? {
+  other = try @across(face)
+  after = [Face { a: other.c, b: face.c, c: face.a }, Face { a: face.c, b: other.c, c: face.b }]
+  Flip { before: [face, other], after }
+}
+
+pub fn Mesh.apply(edit self, flip: Flip) {
+  for face in flip.before { _ = @apexes.swap_remove((face.a, face.b)) }
+  for face in flip.after { @add(face) }
+}
+
+// Takes over the face's three edges from any faces that had them.
+fn Mesh.add(edit self, face: Face) {
+  for side in face.rotations() {
+    @apexes[(side.a, side.b)] = side.c
+    @anchors[side.a] = side
+  }
+}

@@ -1,0 +1,35 @@
+fn Mesh.listed(self) -> List<(Size, Size, Size)> {
+  expect @apexes.size == 3 * @faces().size
+  expect @anchors.all((vertex, face) => face.a == vertex and @has(face))
+  @faces().map(face => (face.a, face.b, face.c)).sorted()
+}
+
+expect Mesh.fan(5).listed() == [(0, 1, 2), (0, 2, 3), (0, 3, 4)]
+
+test "a vertex inside a face makes three" {
+  var mesh = Mesh.fan(3)
+  mesh.split_face(Face { a: 0, b: 1, c: 2 }, 3)
+  expect mesh.listed() == [(0, 1, 3), (0, 3, 2), (1, 2, 3)]
+}
+
+test "a vertex on an inner edge splits both of its faces" {
+  var mesh = Mesh.fan(4)
+  mesh.split_edge(Face { a: 0, b: 2, c: 3 }, 4)
+  expect mesh.listed() == [(0, 1, 4), (0, 4, 3), (1, 2, 4), (2, 3, 4)]
+}
+
+test "a vertex on the frame splits one face" {
+  var mesh = Mesh.fan(4)
+  mesh.split_edge(Face { a: 0, b: 1, c: 2 }, 4)
+  expect mesh.listed() == [(0, 2, 3), (0, 4, 2), (1, 2, 4)]
+}
+
+test "a flip swaps the diagonal, and can be undone" {
+  var mesh = Mesh.fan(4)
+  expect mesh.flip_of(Face { a: 0, b: 1, c: 2 }) is none
+  flip = mesh.flip_of(Face { a: 0, b: 2, c: 3 }) else panic("it's an inner edge")
+  mesh.apply(flip)
+  expect mesh.listed() == [(0, 1, 3), (1, 2, 3)]
+  mesh.apply(flip.reversed())
+  expect mesh.listed() == Mesh.fan(4).listed()
+}

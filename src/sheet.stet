@@ -1,0 +1,68 @@
+// Where a mesh's vertices lie on one side of a warp, and how a straight line passes through it.
+
+import ./mesh { Face, Mesh }
+import ./outline { Outline }
+import ./point { Point, turn }
+import ./triangle { Triangle }
+
+// `points` has the position of each vertex, starting with the outline's corners.
+pub type Sheet { pub readonly outline: Outline, pub readonly points: List<Point> }
+
+pub fn Sheet.new(take outline: Outline, landmarks: [Point]) -> Sheet {
+  points = outline.corners + landmarks
+  Sheet { outline, points }
+}
+
+pub fn Sheet.triangle(self, face: Face) -> Triangle {
+  Triangle { a: @points[face.a], b: @points[face.b], c: @points[face.c] }
+}
+
+// Whether a face has some area here, and runs the same way around as the outline.
+pub fn Sheet.is_upright(self, face: Face) -> Bool { @triangle(face).sense() == @outline.sense }
+
+// Returns 1 if p is on the face's side of its first edge, -1 if it's beyond that edge, and 0 if
+// it's in line with it.
+pub fn Sheet.side(self, face: Face, p: Point) -> Int {
+  turn(@points[face.a], @points[face.b], p) * @outline.sense
+}
+
+// Follows the straight line from `from`, which `start` has to hold, and returns a face that holds
+// `to`. It calls `leave` with each face that it leaves, whose first edge is the one that's crossed.
+// Every face has to be upright, and `to` has to be within the outline.
+//
+// A line that meets a vertex goes around it, and crosses several edges at that one point. It can't
+// go all the way around, since it only crosses an edge that `to` is strictly beyond.
+pub fn Sheet.walk(self, mesh: Mesh, start: Face, from: Point, to: Point, leave: fn(Face)) -> Face {
+  var face = start
+  while @exit(face, from, to) is some(exit) {
+    leave(exit)
+    face = mesh.across(exit) else panic("a point within the outline isn't beyond its edge")
+  }
+
+  face
+}
+
+// Returns the face from the edge by which the line leaves it, or none if the face holds `to`.
+fn Sheet.exit(self, face: Face, from: Point, to: Point) -> Face? {
+  sides = face.rotations()
+  is_beyond = [@side(sides[0], to) < 0, @side(sides[1], to) < 0, @side(sides[2], to) < 0]
+  for i, side in sides {
+    if not is_beyond[i] or is_beyond[(i + 2) % 3] { continue }
+
+    // If `to` is beyond the next edge too, it matters which side of their corner the line passes.
+    next = (i + 1) % 3
+    if is_beyond[next] and turn(from, to, @points[side.b]) != @outline.sense { return sides[next] }
+    return side
+  }
+
+  if is_beyond[0] {
+    panic("no point is beyond all three edges of an upright face")
+  }
+
+  none
+}
+
+// Returns a face that holds p, by walking from a vertex.
+pub fn Sheet.locate_from(self, mesh: Mesh, vertex: Size, p: Point) -> Face {
+  @walk(mesh, mesh.face_at(vertex), @points[vertex], p, _ => {})
+}
