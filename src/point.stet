@@ -119,3 +119,23 @@ pub fn turn(a: Point, b: Point, c: Point) -> Int {
 
   scaled_area(a, b, c).sign()
 }
+
+// Whether p is strictly inside the circle through a, b and c, which run counterclockwise.
+pub fn is_in_circle(a: Point, b: Point, c: Point, p: Point) -> Bool {
+  (ax, ay, a_squared) = offset(a, p)
+  (bx, by, b_squared) = offset(b, p)
+  (cx, cy, c_squared) = offset(c, p)
+  determinant = a_squared.mul(bx.mul(cy).sub(by.mul(cx)))
+    .add(b_squared.mul(cx.mul(ay).sub(cy.mul(ax))))
+    .add(c_squared.mul(ax.mul(by).sub(ay.mul(bx))))
+  determinant.sign() > 0
+}
+
+// Returns one row of the circle test: the step from `origin` to p, and its squared length. The row
+// is multiplied by p's scale squared, and each column by a power of the origin's scale. Those clear
+// the denominators without changing the determinant's sign.
+fn offset(p: Point, origin: Point) -> (Integer, Integer, Integer) {
+  x = p.scaled_x.mul(origin.scale).sub(origin.scaled_x.mul(p.scale))
+  y = p.scaled_y.mul(origin.scale).sub(origin.scaled_y.mul(p.scale))
+  (x.mul(p.scale), y.mul(p.scale), x.mul(x).add(y.mul(y)))
+}

@@ -25,3 +25,10 @@ test "a turn that's too slight for a float is still seen" {
   far = Int.max_value()
   expect turn(Point.at(0, 0), Point.at(far, far - 1), Point.at(far - 1, far - 2)) == -1
 }
+
+test "a point is in the unit circle when it's less than 1 from the center" {
+  (a, b) = (Point(Fraction(3, 5), Fraction(4, 5)), Point(Fraction(-12, 13), Fraction(5, 13)))
+  (x, y) = (each(-6..=6), each(-6..=6))
+  p = Point(Fraction(x, 5), Fraction(y, 5))
+  expect is_in_circle(a, b, Point.at(0, -1), p) == (x * x + y * y < 25)
+}
