@@ -3,14 +3,16 @@
 import ./mesh { Face, Mesh }
 import ./outline { Outline }
 import ./point { Point, turn }
+import ./strips { Strips }
 import ./triangle { Triangle }
 
 // `points` has the position of each vertex, starting with the outline's corners.
-pub type Sheet { pub readonly outline: Outline, pub readonly points: List<Point> }
+pub type Sheet { pub readonly outline: Outline, pub readonly points: List<Point>, strips: Strips }
 
 pub fn Sheet.new(take outline: Outline, landmarks: [Point]) -> Sheet {
   points = outline.corners + landmarks
-  Sheet { outline, points }
+  strips = Strips(points, List<Size>.filled_by(points.size, i => i))
+  Sheet { outline, points, strips }
 }
 
 pub fn Sheet.triangle(self, face: Face) -> Triangle {
@@ -65,4 +67,9 @@ fn Sheet.exit(self, face: Face, from: Point, to: Point) -> Face? {
 // Returns a face that holds p, by walking from a vertex.
 pub fn Sheet.locate_from(self, mesh: Mesh, vertex: Size, p: Point) -> Face {
   @walk(mesh, mesh.face_at(vertex), @points[vertex], p, _ => {})
+}
+
+// Returns a face that holds p, which has to be within the outline.
+pub fn Sheet.locate(self, mesh: Mesh, p: Point) -> Face {
+  @locate_from(mesh, @strips.near(@points, p), p)
 }

@@ -1,0 +1,77 @@
+// A warp: one mesh, laid out on the source and on the target.
+//
+// The mesh fills a convex frame, its rim is stretched edge by edge onto another, and every face is
+// upright on both sides. Together those make the warp one-to-one.
+
+import ./delaunay
+import ./frame { Frame, Landmark }
+import ./mesh { Face, Mesh }
+import ./point { Point }
+import ./refusal { Refusal, indexes_where, screen }
+import ./sheet { Sheet }
+import ./triangle { carry }
+
+pub type Warp { mesh: Mesh, source: Sheet, target: Sheet }
+
+// One of a warp's triangles. Its transform is the affine one that takes each corner to its partner.
+pub data Piece { source: [Point; 3], target: [Point; 3] }
+
+// The points that couldn't be mapped, in the order that they were given.
+pub data Outside { points: List<Point> }
+
+pub Outside is Shown {
+  fn text(self) -> Text { "outside the frame: {@points}" }
+}
+
+// Builds the warp that takes each landmark's source to its target.
+pub fn Warp.new(frame: Frame, landmarks: [Landmark]) -> Warp fails Refusal {
+  screen(frame, landmarks)
+
+  // Sorting makes the mesh the same for any order of the landmarks.
+  var vertices = Set.of(landmarks).difference(Set.of(frame.corners())).keys()
+  vertices.sort_with((a, b) => a.source.precedes(b.source))
+  source = Sheet(frame.source, vertices.map(landmark => landmark.source))
+  target = Sheet(frame.target, vertices.map(landmark => landmark.target))
+
+  mesh = delaunay.triangulate(source)
+  folds = mesh.faces().filter(face => not target.is_upright(face))
+  if not folds.is_empty() { fail blame(folds, source, landmarks) }
+  Warp { mesh, source, target }
+}
+
+// Names the landmarks at the corners of the folded faces.
+fn blame(folds: [Face], source: Sheet, landmarks: [Landmark]) -> Refusal {
+  var corners = Set<Point>()
+  for face in folds {
+    for vertex in [face.a, face.b, face.c] { corners.add(source.points[vertex]) }
+  }
+
+  offenders = indexes_where(landmarks, landmark => corners.has(landmark.source))
+  Refusal { reason: :fold, landmarks: offenders }
+}
+
+// Maps a point of the source to the target.
+pub fn Warp.forward(self, point: Point) -> Point fails Outside {
+  map_point(@mesh, @source, @target, point)
+}
+
+// Maps a point of the target to the source.
+pub fn Warp.backward(self, point: Point) -> Point fails Outside {
+  map_point(@mesh, @target, @source, point)
+}
+
+fn map_point(mesh: Mesh, from: Sheet, to: Sheet, point: Point) -> Point fails Outside {
+  if not from.outline.holds(point) { fail Outside { points: [point] } }
+  face = from.locate(mesh, point)
+  carry(point, from.triangle(face), to.triangle(face))
+}
+
+// Returns the triangles, each counterclockwise on the source.
+pub fn Warp.pieces(self) -> List<Piece> {
+  @mesh.faces()
+    .map(face => Piece { source: corners(@source, face), target: corners(@target, face) })
+}
+
+fn corners(sheet: Sheet, face: Face) -> [Point; 3] {
+  [sheet.points[face.a], sheet.points[face.b], sheet.points[face.c]]
+}

@@ -1,0 +1,72 @@
+// A slow, plain account of a warp, from its list of pieces. It works in fractions, searches every
+// piece, and uses none of the package's geometry.
+
+import rubbersheet { Fraction, Piece, Point }
+
+// Twice the signed area of a triangle.
+pub fn area(a: Point, b: Point, c: Point) -> Fraction {
+  b.x().sub(a.x()).mul(c.y().sub(a.y())).sub(b.y().sub(a.y()).mul(c.x().sub(a.x())))
+}
+
+pub fn sign(n: Fraction) -> Int { n.numerator.sign() }
+
+pub fn quotient(a: Fraction, b: Fraction) -> Fraction { a.div(b) else panic("division by 0") }
+
+pub fn inverse(pieces: [Piece]) -> List<Piece> {
+  pieces.map(piece => Piece { source: piece.target, target: piece.source })
+}
+
+// Returns each different place that a piece which holds p sends it to.
+pub fn images(pieces: [Piece], p: Point) -> List<Point> {
+  var found = List<Point>()
+  for piece in pieces {
+    [a, b, c] = piece.source
+    whole = area(a, b, c)
+    weights = [area(p, b, c), area(a, p, c), area(a, b, p)].map(share => quotient(share, whole))
+    if weights.any(weight => sign(weight) < 0) { continue }
+
+    var x = Fraction(0), y = Fraction(0)
+    for i, corner in piece.target {
+      x = x.add(weights[i].mul(corner.x()))
+      y = y.add(weights[i].mul(corner.y()))
+    }
+
+    found.push_unique(Point(x, y))
+  }
+
+  found
+}
+
+// Whether the triangles cover a convex polygon exactly once, and all run the same way as it does.
+pub fn is_tiling(triangles: [[Point; 3]], polygon: [Point]) -> Bool {
+  var uncovered = Fraction(0)
+  for i in 2..polygon.size {
+    uncovered = uncovered.add(area(polygon[0], polygon[i - 1], polygon[i]))
+  }
+
+  sense = sign(uncovered)
+
+  for i, triangle in triangles {
+    size = area(triangle[0], triangle[1], triangle[2])
+    if sign(size) != sense or not triangle.all(p => holds(polygon, p)) { return false }
+    uncovered = uncovered.sub(size)
+    for other in triangles[..i] {
+      if not shuts_out(triangle, other, sense) and not shuts_out(other, triangle, sense) {
+        return false
+      }
+    }
+  }
+
+  sign(uncovered) == 0
+}
+
+// Whether an edge of one triangle has all of the other on its outer side.
+fn shuts_out(triangle: [Point; 3], other: [Point; 3], sense: Int) -> Bool {
+  [0, 1, 2].any(i => other.all(p => sign(area(triangle[i], triangle[(i + 1) % 3], p)) != sense))
+}
+
+pub fn holds(polygon: [Point], p: Point) -> Bool {
+  sides =
+    List.filled_by(polygon.size, i => sign(area(polygon[i], polygon[(i + 1) % polygon.size], p)))
+  not (sides.has(1) and sides.has(-1))
+}
