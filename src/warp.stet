@@ -10,6 +10,7 @@ import ./point { Point }
 import ./refusal { Refusal, indexes_where, screen }
 import ./sheet { Sheet }
 import ./triangle { carry }
+import ./unfold { unfold }
 
 pub type Warp { mesh: Mesh, source: Sheet, target: Sheet }
 
@@ -23,7 +24,8 @@ pub Outside is Shown {
   fn text(self) -> Text { "outside the frame: {@points}" }
 }
 
-// Builds the warp that takes each landmark's source to its target.
+// Builds the warp that takes each landmark's source to its target. It triangulates the sources, and
+// flips edges where that cures a fold.
 pub fn Warp.new(frame: Frame, landmarks: [Landmark]) -> Warp fails Refusal {
   screen(frame, landmarks)
 
@@ -33,8 +35,8 @@ pub fn Warp.new(frame: Frame, landmarks: [Landmark]) -> Warp fails Refusal {
   source = Sheet(frame.source, vertices.map(landmark => landmark.source))
   target = Sheet(frame.target, vertices.map(landmark => landmark.target))
 
-  mesh = delaunay.triangulate(source)
-  folds = mesh.faces().filter(face => not target.is_upright(face))
+  var mesh = delaunay.triangulate(source)
+  folds = unfold(edit mesh, source, target)
   if not folds.is_empty() { fail blame(folds, source, landmarks) }
   Warp { mesh, source, target }
 }

@@ -1,0 +1,62 @@
+import rubbersheet { Point, Refusal, Warp }
+import ./scenes { Scene, View, landmark, pinned_square }
+
+fn has_edge(warp: Warp, a: Point, b: Point) -> Bool {
+  warp.pieces().any(piece => piece.source.has(a) and piece.source.has(b))
+}
+
+test "an inverted or flattened triangle is cured by a flip" {
+  (left, right) = (landmark(40, 50, 40, 50), landmark(60, 50, 60, 50))
+  others = [left, right, landmark(50, 20, 50, 20)]
+  unmoved = Warp(pinned_square(100), others + [landmark(50, 55, 50, 55)])
+  expect has_edge(unmoved, left.source, right.source)
+
+  // The middle landmark moves onto the line between its neighbors, or across it.
+  middle = landmark(50, 55, 50, each(50, 45))
+  warp = Warp(pinned_square(100), others + [middle])
+  expect not has_edge(warp, left.source, right.source)
+  expect warp.forward(middle.source) == middle.target
+}
+
+test "landmarks that change places on the frame are named, with their triangle's third corner" {
+  landmarks = [
+    landmark(5, 2, 5, 2),
+    landmark(5, 9, 5, 9),
+    landmark(6, 0, 4, 0),
+    landmark(4, 0, 6, 0),
+  ]
+  expect Warp(pinned_square(10), landmarks) fails Refusal { reason: :fold, landmarks: [0, 2, 3] }
+}
+
+test "a mistyped landmark is named, with only its neighbors" {
+  var landmarks = List.filled_by(81, i => {
+    (x, y) = (10 + i / 9 * 10, 10 + i % 9 * 10)
+    landmark(x, y, x, y)
+  })
+
+  landmarks[40] = landmark(50, 50, 85, 52)
+  frame = pinned_square(100)
+  _ = Warp(frame, landmarks) catch refusal {
+    expect refusal.reason == :fold and refusal.landmarks.has(40)
+    expect refusal.landmarks.all(i => 3 <= i / 9 <= 7 and 3 <= i % 9 <= 5)
+    return
+  }
+
+  panic("the warp should have been refused")
+}
+
+test "landmarks that agree with the frame are never refused" (scene: Scene) {
+  still = Scene { ..scene, moves: scene.moves.map(move => scenes.Move { ..move, right: 0, up: 0 }) }
+  _ = Warp(still.frame(), still.landmarks())
+}
+
+test "mirroring the target or seeing it in perspective changes no verdict" (scene: Scene) {
+  plain = Scene { ..scene, view: View.same }
+  expect refusal_of(scene) == refusal_of(plain)
+}
+
+fn refusal_of(scene: Scene) -> Refusal? {
+  frame = scene.frame()
+  _ = Warp(frame, scene.landmarks()) catch refusal { return refusal }
+  none
+}
