@@ -139,3 +139,13 @@ fn offset(p: Point, origin: Point) -> (Integer, Integer, Integer) {
   y = p.scaled_y.mul(origin.scale).sub(origin.scaled_y.mul(p.scale))
   (x.mul(p.scale), y.mul(p.scale), x.mul(x).add(y.mul(y)))
 }
+
+// Returns where the line through a and b meets the line through p and q. They mustn't be parallel.
+pub fn intersection(a: Point, b: Point, p: Point, q: Point) -> Point {
+  (at_p, at_q) = (scaled_area(a, b, p), scaled_area(a, b, q))
+  Point.ratio(
+    at_p.mul(q.scaled_x).sub(at_q.mul(p.scaled_x)),
+    at_p.mul(q.scaled_y).sub(at_q.mul(p.scaled_y)),
+    at_p.mul(q.scale).sub(at_q.mul(p.scale)),
+  )
+}

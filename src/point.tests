@@ -32,3 +32,10 @@ test "a point is in the unit circle when it's less than 1 from the center" {
   p = Point(Fraction(x, 5), Fraction(y, 5))
   expect is_in_circle(a, b, Point.at(0, -1), p) == (x * x + y * y < 25)
 }
+
+expect intersection(
+  Point.at(0, 1),
+  Point.at(1, 0),
+  Point.at(0, 0),
+  Point(Fraction(1, 7), Fraction(2, 7)),
+) == Point(Fraction(1, 3), Fraction(2, 3))

@@ -6,7 +6,7 @@
 import ./delaunay
 import ./frame { Frame, Landmark }
 import ./mesh { Face, Mesh }
-import ./point { Point }
+import ./point { Point, intersection }
 import ./refusal { Refusal, indexes_where, screen }
 import ./sheet { Sheet }
 import ./triangle { carry }
@@ -64,8 +64,46 @@ pub fn Warp.backward(self, point: Point) -> Point fails Outside {
 
 fn map_point(mesh: Mesh, from: Sheet, to: Sheet, point: Point) -> Point fails Outside {
   if not from.outline.holds(point) { fail Outside { points: [point] } }
-  face = from.locate(mesh, point)
+  carry_in(from.locate(mesh, point), from, to, point)
+}
+
+fn carry_in(face: Face, from: Sheet, to: Sheet, point: Point) -> Point {
   carry(point, from.triangle(face), to.triangle(face))
+}
+
+// Maps a polyline of the source to the target, adding a vertex wherever it crosses between
+// triangles. For a closed shape, repeat the first vertex at the end.
+pub fn Warp.forward_line(self, line: [Point]) -> List<Point> fails Outside {
+  map_line(@mesh, @source, @target, line)
+}
+
+// Maps a polyline of the target to the source, as `forward_line` does the other way.
+pub fn Warp.backward_line(self, line: [Point]) -> List<Point> fails Outside {
+  map_line(@mesh, @target, @source, line)
+}
+
+fn map_line(mesh: Mesh, from: Sheet, to: Sheet, line: [Point]) -> List<Point> fails Outside {
+  // The frame is convex, so a line whose vertices are within it never leaves it.
+  outside = line.filter(point => not from.outline.holds(point))
+  if not outside.is_empty() { fail Outside { points: outside } }
+
+  first = line.first() else return []
+  var face = from.locate(mesh, first)
+  var image: List<Point> = [carry_in(face, from, to, first)]
+  for i in 1..line.size {
+    (start, end) = (line[i - 1], line[i])
+    face = from.walk(mesh, face, start, end, exit => {
+      crossing = intersection(from.points[exit.a], from.points[exit.b], start, end)
+      bend = carry_in(exit, from, to, crossing)
+
+      // A line crosses several edges at once at a landmark, and may cross one at its own start.
+      if bend != image[image.size - 1] { image.push(bend) }
+    })
+
+    image.push(carry_in(face, from, to, end))
+  }
+
+  image
 }
 
 // Returns the triangles, each counterclockwise on the source.

@@ -70,3 +70,36 @@ pub fn holds(polygon: [Point], p: Point) -> Bool {
     List.filled_by(polygon.size, i => sign(area(polygon[i], polygon[(i + 1) % polygon.size], p)))
   not (sides.has(1) and sides.has(-1))
 }
+
+pub fn between(p: Point, q: Point, part: Fraction) -> Point {
+  Point(p.x().add(q.x().sub(p.x()).mul(part)), p.y().add(q.y().sub(p.y()).mul(part)))
+}
+
+// Returns the line with a vertex added wherever it meets an edge that it doesn't run along.
+pub fn subdivided(pieces: [Piece], line: [Point]) -> List<Point> {
+  var vertices = copy line.first_items(1)
+  for i in 1..line.size {
+    (p, q) = (line[i - 1], line[i])
+    var parts = List<Fraction>()
+    for piece in pieces {
+      for corner, a in piece.source {
+        if meeting(a, piece.source[(corner + 1) % 3], p, q) is some(part) {
+          parts.push_unique(part)
+        }
+      }
+    }
+
+    parts.sort_with((a, b) => a.compare(b) < 0)
+    vertices.append(parts.map(part => between(p, q, part)))
+    vertices.push(q)
+  }
+
+  vertices
+}
+
+// Returns how far along from p to q the edge from a to b is met, if that's strictly between them.
+fn meeting(a: Point, b: Point, p: Point, q: Point) -> Fraction? {
+  (at_p, at_q) = (area(a, b, p), area(a, b, q))
+  if sign(at_p) * sign(at_q) >= 0 or sign(area(p, q, a)) * sign(area(p, q, b)) > 0 { return none }
+  quotient(at_p, at_p.sub(at_q))
+}
