@@ -1,5 +1,6 @@
 // Landmarks, and the frame around them.
 
+import ./fit { Fit }
 import ./outline { Outline }
 import ./point { Point }
 
@@ -11,13 +12,14 @@ pub type Frame { internal readonly source: Outline, internal readonly target: Ou
   where source.corners.size == target.corners.size
   claim @source.sense == 1
 
-pub type FrameError = source_not_convex | target_not_convex
+pub type FrameError = source_not_convex | target_not_convex | no_fit
 
 pub FrameError is Shown {
   fn text(self) -> Text {
     match self {
       :source_not_convex => "the frame's source points aren't the corners of a convex polygon"
       :target_not_convex => "the frame's target points aren't the corners of a convex polygon"
+      :no_fit => "the landmarks are too few, or too much in line, to fit a frame to"
     }
   }
 }
@@ -46,6 +48,22 @@ pub fn Frame.new(corners: [Landmark]) -> Frame fails FrameError {
 // Makes a frame that stays where it is, for a source and a target in the same coordinates.
 pub fn Frame.pinned(corners: [Point]) -> Frame fails FrameError {
   Frame(corners.map(corner => Landmark { source: corner, target: corner }))
+}
+
+// Makes a frame whose corners are only known on the source. Their partners come from the one affine
+// transform that fits the landmarks best. Leave a margin, or a landmark that strays from that fit
+// may land outside the frame.
+pub fn Frame.fitted(corners: [Point], landmarks: [Landmark]) -> Frame fails FrameError {
+  pairs = Set.of(landmarks).keys()
+  fit = Fit.of(pairs.map(pair => pair.source), pairs.map(pair => pair.target)) else fail :no_fit
+
+  // An affine transform keeps a polygon convex, unless it flattens everything onto one line.
+  Frame(corners.map(corner => Landmark {
+    source: corner,
+    target: fit.apply(corner),
+  })) catch :target_not_convex {
+    fail :no_fit
+  }
 }
 
 // Returns the corners and their partners, counterclockwise around the source.

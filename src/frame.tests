@@ -26,3 +26,22 @@ test "a frame has to be convex on both sides" {
 test "a frame needs three corners" {
   expect Frame.pinned(square()[..each(0..3)]) fails :source_not_convex
 }
+
+test "a fitted frame follows its landmarks" {
+  inner = rectangle(Point.at(1, 1), Point.at(3, 3))
+  landmarks = paired(inner, rectangle(Point.at(110, 70), Point.at(130, 30)))
+  outer = rectangle(Point.at(100, 90), Point.at(140, 10))
+  expect Frame.fitted(square(), landmarks).corners() == paired(square(), outer)
+}
+
+test "a repeated landmark doesn't pull on a fitted frame" {
+  landmarks = paired(square(), [Point.at(0, 0), Point.at(5, 0), Point.at(4, 4), Point.at(0, 3)])
+  repeated = landmarks + landmarks[..1]
+  expect Frame.fitted(square(), repeated).corners() == Frame.fitted(square(), landmarks).corners()
+}
+
+test "a frame can't be fitted to landmarks that are in line" {
+  in_line = [Point.at(1, 1), Point.at(2, 2), Point.at(3, 3)]
+  expect Frame.fitted(square(), paired(in_line[..each(0..=3)], square())) fails :no_fit
+  expect Frame.fitted(square(), paired(square()[..3], in_line)) fails :no_fit
+}
