@@ -88,6 +88,12 @@ pub fn Fraction.div(self, other: Fraction) -> Fraction? {
 
 // Returns -1, 0 or 1, as this fraction is less than, equal to or greater than `other`.
 pub fn Fraction.compare(self, other: Fraction) -> Int {
+  claim result
+    == (
+      @numerator.value() * other.denominator.value()
+        - other.numerator.value() * @denominator.value()
+    ).sign()
+
   @numerator.mul(other.denominator).compare(other.numerator.mul(@denominator))
 }
 

@@ -12,13 +12,13 @@ pub fn Face.rotations(self) -> [Face; 3] {
 pub type Mesh {
   // For each directed edge, the third corner of the face on its left.
   apexes: Map<(Size, Size), Size>,
-  // For each vertex, one face that has it as its first corner.
-  anchors: Map<Size, Face>,
+  // For each vertex, the far end of one edge that starts there.
+  spokes: Map<Size, Size>,
 }
 
 // Returns a polygon of the vertices 0 to `corner_count - 1`, cut into a fan of triangles.
 pub fn Mesh.fan(corner_count: Size) -> Mesh {
-  var mesh = Mesh { apexes: Map(), anchors: Map() }
+  var mesh = Mesh { apexes: Map(), spokes: Map() }
   for c in 2..corner_count { mesh.add(Face { a: 0, b: c - 1, c }) }
   mesh
 }
@@ -26,8 +26,12 @@ pub fn Mesh.fan(corner_count: Size) -> Mesh {
 // Returns the face to the left of the edge from a to b, if there is one.
 pub fn Mesh.face_on(self, a: Size, b: Size) -> Face? { Face { a, b, c: try @apexes.get((a, b)) } }
 
+// Returns one of the faces that meet at a vertex.
 pub fn Mesh.face_at(self, vertex: Size) -> Face {
-  @anchors.get(vertex) else panic("the vertex has been added")
+  claim @has(result)
+
+  neighbor = @spokes.get(vertex) else panic("the vertex has been added")
+  @face_on(vertex, neighbor) else panic("a spoke is replaced when its edge is removed")
 }
 
 // Returns the face on the other side of this one's first edge, or none if that's on the frame.
@@ -38,6 +42,15 @@ pub fn Mesh.has(self, face: Face) -> Bool { @apexes.get((face.a, face.b)) == fac
 // Returns each face once, starting from its lowest vertex.
 pub fn Mesh.faces(self) -> List<Face> {
   @apexes.filter_map(((a, b), c) => if a < b and a < c { Face { a, b, c } } else { none })
+}
+
+// Returns each face three times, once from each edge.
+pub fn Mesh.sides(self) -> List<Face> {
+  claim every face: Face {
+    if @has(face) { result.has(face) }
+  }
+
+  @apexes.map(((a, b), c) => Face { a, b, c })
 }
 
 // Puts a new vertex inside a face, which becomes three.
@@ -79,6 +92,6 @@ pub fn Mesh.apply(edit self, flip: Flip) {
 fn Mesh.add(edit self, face: Face) {
   for side in face.rotations() {
     @apexes[(side.a, side.b)] = side.c
-    @anchors[side.a] = side
+    @spokes[side.a] = side.b
   }
 }

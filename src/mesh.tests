@@ -1,6 +1,6 @@
 fn Mesh.listed(self) -> List<(Size, Size, Size)> {
   expect @apexes.size == 3 * @faces().size
-  expect @anchors.all((vertex, face) => face.a == vertex and @has(face))
+  expect @spokes.all((vertex, _) => @face_at(vertex).a == vertex)
   @faces().map(face => (face.a, face.b, face.c)).sorted()
 }
 

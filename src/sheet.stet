@@ -22,6 +22,13 @@ pub fn Sheet.triangle(self, face: Face) -> Triangle {
 // Whether a face has some area here, and runs the same way around as the outline.
 pub fn Sheet.is_upright(self, face: Face) -> Bool { @triangle(face).sense() == @outline.sense }
 
+// Panics if a face isn't upright, which only a bug could cause.
+pub fn Sheet.check_unfolded(self, mesh: Mesh) {
+  claim @is_unfolded(mesh)
+
+  if not mesh.sides().all(face => @is_upright(face)) { panic("the mesh has a fold") }
+}
+
 // Returns 1 if p is on the face's side of its first edge, -1 if it's beyond that edge, and 0 if
 // it's in line with it.
 pub fn Sheet.side(self, face: Face, p: Point) -> Int {
@@ -35,8 +42,12 @@ pub fn Sheet.side(self, face: Face, p: Point) -> Int {
 // A line that meets a vertex goes around it, and crosses several edges at that one point. It can't
 // go all the way around, since it only crosses an edge that `to` is strictly beyond.
 pub fn Sheet.walk(self, mesh: Mesh, start: Face, from: Point, to: Point, leave: fn(Face)) -> Face {
+  claim if @is_unfolded(mesh) and mesh.has(start) { @is_in_face(mesh, result, to) }
+
   var face = start
   while @exit(face, from, to) is some(exit) {
+    invariant if mesh.has(start) { mesh.has(face) }
+
     leave(exit)
     face = mesh.across(exit) else panic("a point within the outline isn't beyond its edge")
   }
@@ -46,6 +57,8 @@ pub fn Sheet.walk(self, mesh: Mesh, start: Face, from: Point, to: Point, leave: 
 
 // Returns the face from the edge by which the line leaves it, or none if the face holds `to`.
 fn Sheet.exit(self, face: Face, from: Point, to: Point) -> Face? {
+  claim if result is none and @has_upright(face) { @shape(face).holds(to) }
+
   sides = face.rotations()
   is_beyond = [@side(sides[0], to) < 0, @side(sides[1], to) < 0, @side(sides[2], to) < 0]
   for i, side in sides {
@@ -57,6 +70,7 @@ fn Sheet.exit(self, face: Face, from: Point, to: Point) -> Face? {
     return side
   }
 
+  proof if @has_vertices(face) { @shape(face).holds_by_edges(to, @outline.sense) }
   if is_beyond[0] {
     panic("no point is beyond all three edges of an upright face")
   }
@@ -71,5 +85,32 @@ pub fn Sheet.locate_from(self, mesh: Mesh, vertex: Size, p: Point) -> Face {
 
 // Returns a face that holds p, which has to be within the outline.
 pub fn Sheet.locate(self, mesh: Mesh, p: Point) -> Face {
+  claim if @is_unfolded(mesh) { @is_in_face(mesh, result, p) }
+
   @locate_from(mesh, @strips.near(@points, p), p)
+}
+
+// The claims are written in terms of these definitions, which are never compiled.
+
+pub spec fn Sheet.is_unfolded(self, mesh: Mesh) -> Bool {
+  every face: Face {
+    if mesh.has(face) { @has_upright(face) }
+  }
+}
+
+pub spec fn Sheet.has_upright(self, face: Face) -> Bool {
+  @has_vertices(face) and @shape(face).area().sign() == @outline.sense
+}
+
+// Whether the face is one of the mesh's, and holds p.
+pub spec fn Sheet.is_in_face(self, mesh: Mesh, face: Face, p: Point) -> Bool {
+  mesh.has(face) and @has_vertices(face) and @shape(face).holds(p)
+}
+
+pub spec fn Sheet.has_vertices(self, face: Face) -> Bool {
+  face.a < @points.size and face.b < @points.size and face.c < @points.size
+}
+
+pub spec fn Sheet.shape(self, face: Face) -> Triangle {
+  Triangle { a: @points[face.a], b: @points[face.b], c: @points[face.c] }
 }

@@ -85,6 +85,22 @@ fn Triangle.mean(self, u: Integer, v: Integer, w: Integer) -> Point {
   mean
 }
 
+// A triangle holds a point that's on the inner side of each of its edges.
+pub proof fn Triangle.holds_by_edges(self, p: Point, sense: Int) {
+  claim if sense != 0
+      and @area().sign() == sense
+      and area(@a, @b, p).sign() != -sense
+      and area(@b, @c, p).sign() != -sense
+      and area(@c, @a, p).sign() != -sense {
+    @holds(p)
+  }
+
+  prove area(@a, @b, p) == area(p, @a, @b)
+    and area(@b, @c, p) == area(p, @b, @c)
+    and area(@c, @a, p) == area(p, @c, @a)
+  prove @rotated().area() == @area() and @rotated().rotated().area() == @area()
+}
+
 // A corner corresponds to its partner, and to no other point.
 pub proof fn corners_land(from: Triangle, p: Point, to: Triangle, q: Point) {
   require from.area() != 0, to.area() != 0, corresponds(from, p, to, q)

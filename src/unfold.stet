@@ -57,6 +57,8 @@ fn try_chains(
     if net < 0 { return true }
 
     outer_sides = new_folds.flat_map(fold => copy fold.rotations()[1..])
+
+    // allow(deep-input): `length` starts at no more than `longest_chain`.
     if try_chains(edit mesh, source, target, outer_sides, length - 1, net) { return true }
     mesh.apply(flip.reversed())
   }

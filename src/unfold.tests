@@ -24,7 +24,7 @@ fn shaken(seed: Int, count: Size) -> (Sheet, Sheet) {
 
 // Tries every edge, and counts the folds of the whole mesh again.
 fn can_one_flip_help(mesh: Mesh, source: Sheet, target: Sheet) -> Bool {
-  for side in mesh.faces().flat_map(face => copy face.rotations()[..]) {
+  for side in mesh.sides() {
     var flipped = copy mesh
     flipped.apply(mesh.flip_of(side) else continue)
     is_sound = flipped.faces().all(face => source.is_upright(face))

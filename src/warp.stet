@@ -9,10 +9,12 @@ import ./mesh { Face, Mesh }
 import ./point { Point, intersection }
 import ./refusal { Refusal, indexes_where, screen }
 import ./sheet { Sheet }
-import ./triangle { carry }
+import ./triangle { carry, corresponds }
 import ./unfold { unfold }
 
 pub type Warp { mesh: Mesh, source: Sheet, target: Sheet }
+  // No triangle is inverted or flat, on either side.
+  claim @source.is_unfolded(@mesh) and @target.is_unfolded(@mesh)
 
 // One of a warp's triangles. Its transform is the affine one that takes each corner to its partner.
 pub data Piece { source: [Point; 3], target: [Point; 3] }
@@ -27,6 +29,10 @@ pub Outside is Shown {
 // Builds the warp that takes each landmark's source to its target. It triangulates the sources, and
 // flips edges where that cures a fold.
 pub fn Warp.new(frame: Frame, landmarks: [Landmark]) -> Warp fails Refusal {
+  claim if succeeds {
+    result.source.outline == frame.source and result.target.outline == frame.target
+  }
+
   screen(frame, landmarks)
 
   // Sorting makes the mesh the same for any order of the landmarks.
@@ -38,6 +44,9 @@ pub fn Warp.new(frame: Frame, landmarks: [Landmark]) -> Warp fails Refusal {
   var mesh = delaunay.triangulate(source)
   folds = unfold(edit mesh, source, target)
   if not folds.is_empty() { fail blame(folds, source, landmarks) }
+
+  source.check_unfolded(mesh)
+  target.check_unfolded(mesh)
   Warp { mesh, source, target }
 }
 
@@ -54,17 +63,39 @@ fn blame(folds: [Face], source: Sheet, landmarks: [Landmark]) -> Refusal {
 
 // Maps a point of the source to the target.
 pub fn Warp.forward(self, point: Point) -> Point fails Outside {
+  claim fails == not @source.outline.holds(point)
+  claim if succeeds { is_image(@mesh, @source, point, @target, result) }
+
   map_point(@mesh, @source, @target, point)
 }
 
 // Maps a point of the target to the source.
 pub fn Warp.backward(self, point: Point) -> Point fails Outside {
+  claim fails == not @target.outline.holds(point)
+  claim if succeeds { is_image(@mesh, @target, point, @source, result) }
+
   map_point(@mesh, @target, @source, point)
 }
 
+// Whether some face holds p, and q is at the same place in that face on the other side.
+spec fn is_image(mesh: Mesh, from: Sheet, p: Point, to: Sheet, q: Point) -> Bool {
+  any face: Face {
+    from.is_in_face(mesh, face, p)
+      and to.is_in_face(mesh, face, q)
+      and corresponds(from.shape(face), p, to.shape(face), q)
+  }
+}
+
 fn map_point(mesh: Mesh, from: Sheet, to: Sheet, point: Point) -> Point fails Outside {
+  proved require from.is_unfolded(mesh), to.is_unfolded(mesh)
+  claim fails == not from.outline.holds(point)
+  claim if succeeds { is_image(mesh, from, point, to, result) }
+
   if not from.outline.holds(point) { fail Outside { points: [point] } }
-  carry_in(from.locate(mesh, point), from, to, point)
+  face = from.locate(mesh, point)
+  image = carry_in(face, from, to, point)
+  proof triangle.inside_stays_inside(from.shape(face), point, to.shape(face), image)
+  image
 }
 
 fn carry_in(face: Face, from: Sheet, to: Sheet, point: Point) -> Point {
@@ -74,15 +105,21 @@ fn carry_in(face: Face, from: Sheet, to: Sheet, point: Point) -> Point {
 // Maps a polyline of the source to the target, adding a vertex wherever it crosses between
 // triangles. For a closed shape, repeat the first vertex at the end.
 pub fn Warp.forward_line(self, line: [Point]) -> List<Point> fails Outside {
+  claim fails == line.any(point => not @source.outline.holds(point))
+
   map_line(@mesh, @source, @target, line)
 }
 
 // Maps a polyline of the target to the source, as `forward_line` does the other way.
 pub fn Warp.backward_line(self, line: [Point]) -> List<Point> fails Outside {
+  claim fails == line.any(point => not @target.outline.holds(point))
+
   map_line(@mesh, @target, @source, line)
 }
 
 fn map_line(mesh: Mesh, from: Sheet, to: Sheet, line: [Point]) -> List<Point> fails Outside {
+  claim fails == line.any(point => not from.outline.holds(point))
+
   // The frame is convex, so a line whose vertices are within it never leaves it.
   outside = line.filter(point => not from.outline.holds(point))
   if not outside.is_empty() { fail Outside { points: outside } }
