@@ -94,11 +94,6 @@ pub proof fn Triangle.holds_by_edges(self, p: Point, sense: Int) {
       and area(@c, @a, p).sign() != -sense {
     @holds(p)
   }
-
-  prove area(@a, @b, p) == area(p, @a, @b)
-    and area(@b, @c, p) == area(p, @b, @c)
-    and area(@c, @a, p) == area(p, @c, @a)
-  prove @rotated().area() == @area() and @rotated().rotated().area() == @area()
 }
 
 // A corner corresponds to its partner, and to no other point.
@@ -127,6 +122,7 @@ pub proof fn inside_stays_inside(from: Triangle, p: Point, to: Triangle, q: Poin
   require from.area() != 0, to.area() != 0, corresponds(from, p, to, q)
   claim to.holds(q) == from.holds(p)
 
+  // Each of the three edges keeps the point on the same side.
   keeps_side(from, p, to, q)
   keeps_side(from.rotated(), p, to.rotated(), q)
   keeps_side(from.rotated().rotated(), p, to.rotated().rotated(), q)

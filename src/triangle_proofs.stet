@@ -50,33 +50,7 @@ proof fn mean_has_weight(p: Point, a: Point, b: Point, c: Point, u: Int, v: Int,
 
   claim area(p, b, c) * sa * (u + v + w) == u * area(a, b, c) * p.scale.value()
 
-  area_of_ratio(p, x, y, scale, b, c)
-  prove area_at(x, y, scale, b, c) == ka * area(a, b, c)
-  multiply_both_sides(p.scale.value(), area_at(x, y, scale, b, c), ka * area(a, b, c))
   cancel(sb * sc, area(p, b, c) * sa * (u + v + w), u * area(a, b, c) * p.scale.value())
-}
-
-// What `area` would be for a first point with these three numbers.
-spec fn area_at(x: Int, y: Int, scale: Int, b: Point, c: Point) -> Int {
-  x * rise(b, c)
-    - y * run(b, c)
-    + scale * (b.scaled_x.value() * c.scaled_y.value() - c.scaled_x.value() * b.scaled_y.value())
-}
-
-spec fn rise(b: Point, c: Point) -> Int {
-  b.scaled_y.value() * c.scale.value() - c.scaled_y.value() * b.scale.value()
-}
-
-spec fn run(b: Point, c: Point) -> Int {
-  b.scaled_x.value() * c.scale.value() - c.scaled_x.value() * b.scale.value()
-}
-
-proof fn area_of_ratio(p: Point, x: Int, y: Int, scale: Int, b: Point, c: Point) {
-  require p.is_ratio(x, y, scale)
-  claim area(p, b, c) * scale == p.scale.value() * area_at(x, y, scale, b, c)
-
-  multiply_both_sides(rise(b, c), p.scaled_x.value() * scale, x * p.scale.value())
-  multiply_both_sides(run(b, c), p.scaled_y.value() * scale, y * p.scale.value())
 }
 
 // Only one point corresponds to p.
