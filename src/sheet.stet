@@ -59,23 +59,17 @@ pub fn Sheet.walk(self, mesh: Mesh, start: Face, from: Point, to: Point, leave: 
 fn Sheet.exit(self, face: Face, from: Point, to: Point) -> Face? {
   claim if result is none and @has_upright(face) { @shape(face).holds(to) }
 
-  sides = face.rotations()
-  is_beyond = [@side(sides[0], to) < 0, @side(sides[1], to) < 0, @side(sides[2], to) < 0]
-  for i, side in sides {
-    if not is_beyond[i] or is_beyond[(i + 2) % 3] { continue }
-
-    // If `to` is beyond the next edge too, it matters which side of their corner the line passes.
-    next = (i + 1) % 3
-    if is_beyond[next] and turn(from, to, @points[side.b]) != @outline.sense { return sides[next] }
-    return side
-  }
-
   proof if @has_vertices(face) { @shape(face).holds_by_edges(to, @outline.sense) }
-  if is_beyond[0] {
-    panic("no point is beyond all three edges of an upright face")
+  match face.rotations().filter(side => @side(side, to) < 0) {
+    [] => none
+    [only] => only
+    // When `to` is beyond two edges, it matters which side of their corner the line passes.
+    [one, other] => {
+      (before, after) = if one.b == other.a { (one, other) } else { (other, one) }
+      if turn(from, to, @points[before.b]) == @outline.sense { before } else { after }
+    }
+    else => panic("no point is beyond all three edges of an upright face")
   }
-
-  none
 }
 
 // Returns a face that holds p, by walking from a vertex.
