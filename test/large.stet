@@ -1,0 +1,113 @@
+// Builds large warps in awkward layouts, checks them, and prints how long each part took. The one
+// optional argument is the number of landmarks.
+
+import random
+import rubbersheet { Fraction, Frame, Landmark, Point, Warp, rectangle }
+
+const side = 1_000_000_000
+
+// A smooth bulge, in a map that's mirrored and far from the origin.
+fn bulged(x: Int, y: Int) -> Landmark {
+  bulge = (x * (side - x) / side) * (y * (side - y) / side) / side
+  target = Point(Fraction(5 * side + 3 * x + bulge, 1_000), Fraction(bulge - 3 * y, 1_000))
+  Landmark { source: Point.at(x, y), target }
+}
+
+fn scattered(count: Size) -> List<Landmark> {
+  var rng = random.new(1)
+  List.filled_by(count, _ => bulged(rng.between(1, side - 1), rng.between(1, side - 1)))
+}
+
+// In a grid, every four neighbors are on one circle.
+fn grid(count: Size) -> List<Landmark> {
+  size = count.isqrt()
+  step = side / (size + 1)
+  List.filled_by(size * size, i => bulged((i % size + 1) * step, (i / size + 1) * step))
+}
+
+// Clusters of five, in each of which a landmark crosses the line between two others. Each cluster
+// needs a flip.
+fn dented(count: Size) -> List<Landmark> {
+  var rng = random.new(4), landmarks = List<Landmark>()
+  for _ in 0..count / 5 {
+    (x, y) = (rng.between(side / 10, side - side / 10), rng.between(side / 10, side - side / 10))
+    landmarks.extend([
+      bulged(x - 100, y),
+      bulged(x + 100, y),
+      bulged(x, y - 300),
+      bulged(x, y + 300),
+    ])
+    landmarks.push(Landmark { source: Point.at(x, y + 50), target: bulged(x, y - 50).target })
+  }
+
+  landmarks
+}
+
+// Landmarks in one line make the thinnest triangles, and so the longest walks.
+fn road(count: Size) -> List<Landmark> {
+  List.filled_by(count, i => bulged(side / (count + 1) * (i + 1), side / 3))
+}
+
+fn frame() -> Frame {
+  Frame([bulged(0, 0), bulged(side, 0), bulged(side, side), bulged(0, side)])
+}
+
+fn timed<T, E>(label: Str, work: fn() -> T fails E) -> T fails E {
+  start = Clock.monotonic()
+  answer = work()
+  Console.print("{label}: {Clock.monotonic() - start}")
+  answer
+}
+
+fn check(name: Str, frame: Frame, landmarks: [Landmark]) {
+  warp = timed("{name}, building", () => Warp(frame, landmarks))
+  timed("{name}, every landmark both ways", () => {
+    for pair in landmarks {
+      if warp.forward(pair.source) != pair.target { panic("{pair.source} missed its target") }
+      if warp.backward(pair.target) != pair.source { panic("{pair.target} missed its source") }
+    }
+  })
+
+  var rng = random.new(2)
+  points =
+    List.filled_by(1_000, _ => Point(Fraction(rng.below(7 * side), 7), Fraction(rng.below(side))))
+  timed("{name}, 1,000 points there and back", () => {
+    for p in points {
+      if warp.backward(warp.forward(p)) != p { panic("{p} didn't come back") }
+    }
+  })
+
+  image = timed("{name}, a line of 10 vertices", () => warp.forward_line(points[..10]))
+  if warp.forward_line(warp.backward_line(image)) != image { panic("the line didn't come back") }
+}
+
+// Pairs the sources and the targets at random, which folds the sheet nearly everywhere.
+fn check_scrambled(count: Size) {
+  landmarks = scattered(count)
+  var rng = random.new(3), targets = landmarks.map(pair => pair.target)
+  rng.shuffle(edit targets)
+  scrambled = List.filled_by(count, i => Landmark { ..landmarks[i], target: targets[i] })
+  border = frame()
+  named = timed("scrambled, refusing", () => {
+    _ = Warp(border, scrambled) catch refusal { return refusal.landmarks.size }
+    0
+  })
+
+  if named < count / 2 { panic("only {named} scrambled landmarks were named") }
+}
+
+fn main() {
+  count = match Env.args() {
+    [] => 10_000
+    [number] if number.to_int() is some(n) and n >= 100 => n
+    else => panic("the argument is a number of landmarks, from 100")
+  }
+
+  check("scattered", frame(), scattered(count))
+  margin = rectangle(Point.at(-side / 10, -side / 10), Point.at(side + side / 10, side + side / 10))
+  check("fitted", Frame.fitted(margin, scattered(count)), scattered(count))
+  check("grid", frame(), grid(count))
+  check("dented", frame(), dented(count))
+  check("road", frame(), road(count))
+  check_scrambled(count)
+}
