@@ -48,7 +48,7 @@ fn restore_circles(edit mesh: Mesh, sheet: Sheet, take suspects: List<Face>) {
     }
 
     mesh.apply(flip)
-    for new_face in flip.after { suspects.extend(new_face.rotations()[1..]) }
+    for new_face in flip.after { suspects.extend(new_face.other_sides()) }
   }
 }
 

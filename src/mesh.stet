@@ -9,6 +9,9 @@ pub fn Face.rotations(self) -> [Face; 3] {
   [self, Face { a: @b, b: @c, c: @a }, Face { a: @c, b: @a, c: @b }]
 }
 
+// Returns the face from its second and third edges.
+pub fn Face.other_sides(self) -> List<Face> { copy @rotations()[1..] }
+
 pub type Mesh {
   // For each directed edge, the third corner of the face on its left.
   apexes: Map<(Size, Size), Size>,

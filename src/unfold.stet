@@ -3,8 +3,9 @@
 import ./mesh { Face, Mesh }
 import ./sheet { Sheet }
 
-// One flip may only move a fold to where the next can cure it. On random warps, chains of two
-// flips cured many more than single ones did, and chains longer than this hardly any more.
+// One flip may only move a fold, or make room, so that the next can cure it. On random warps,
+// chains of two flips cured many more than single ones did, and three cured a few more. Each
+// further flip makes the search several times longer.
 const longest_chain = 3
 
 // Flips edges for as long as that leaves fewer folds, and returns the folds that remain. Every face
@@ -16,8 +17,9 @@ pub fn unfold(edit mesh: Mesh, source: Sheet, target: Sheet) -> List<Face> {
   var length = 1
   while length <= longest_chain and not folds.is_empty() {
     for fold in folds {
-      if mesh.has(fold) {
-        _ = try_chains(edit mesh, source, target, fold.rotations(), length, 0)
+      if not mesh.has(fold) { continue }
+      for side in sides_near(mesh, fold) {
+        if extend(edit mesh, source, target, Chain { flips_left: length }, side) { break }
       }
     }
 
@@ -33,35 +35,42 @@ fn find_folds(mesh: Mesh, target: Sheet) -> List<Face> {
   mesh.faces().filter(face => not target.is_upright(face))
 }
 
-// Looks for a chain of up to `length` flips that leaves fewer folds, counting the `added` ones that
-// the chain has made so far. It starts with the first edge of one of `sides`, and follows the fold
-// from there. Returns false, with the faces as they were, if there's no such chain.
-fn try_chains(
-  edit mesh: Mesh,
-  source: Sheet,
-  target: Sheet,
-  sides: [Face],
-  length: Int,
-  added: Int,
-) -> Bool {
-  decreases length
+fn count_folds(faces: [Face], target: Sheet) -> Int {
+  faces.count(face => not target.is_upright(face))
+}
 
-  if length <= 0 { return false }
-  for side in sides {
-    flip = mesh.flip_of(side) else continue
-    if not flip.after.all(face => source.is_upright(face)) { continue }
+// Returns the edges of a fold, and then the other edges of the faces next to it.
+fn sides_near(mesh: Mesh, fold: Face) -> List<Face> {
+  neighbors = fold.rotations().filter_map(side => mesh.across(side))
+  fold.rotations() + neighbors.flat_map(neighbor => neighbor.other_sides())
+}
 
-    new_folds = flip.after.filter(face => not target.is_upright(face))
-    net = added + new_folds.size - flip.before.count(face => not target.is_upright(face))
-    mesh.apply(flip)
-    if net < 0 { return true }
+// A chain of flips that's being tried. `rim` has the edges around the faces that it has changed.
+data Chain { flips_left: Int, folds_added: Int = 0, rim: List<Face> = [] }
 
-    outer_sides = new_folds.flat_map(fold => copy fold.rotations()[1..])
+// Flips the first edge of `side`, and goes on around the chain's rim until there are fewer folds
+// than the chain began with. Returns false, with the faces as they were, if there's no way to.
+fn extend(edit mesh: Mesh, source: Sheet, target: Sheet, chain: Chain, side: Face) -> Bool {
+  face = mesh.face_on(side.a, side.b) else return false
+  flip = mesh.flip_of(face) else return false
+  if not flip.after.all(new_face => source.is_upright(new_face)) { return false }
 
-    // allow(deep-input): `length` starts at no more than `longest_chain`.
-    if try_chains(edit mesh, source, target, outer_sides, length - 1, net) { return true }
-    mesh.apply(flip.reversed())
+  longer = Chain {
+    flips_left: chain.flips_left - 1,
+    folds_added: chain.folds_added
+      + count_folds(flip.after, target)
+      - count_folds(flip.before, target),
+    rim: flip.after.flat_map(new_face => new_face.other_sides()) + chain.rim,
   }
 
+  if longer.folds_added >= 0 and longer.flips_left <= 0 { return false }
+  mesh.apply(flip)
+  if longer.folds_added < 0 { return true }
+  for next in longer.rim {
+    // allow(deep-input): `flips_left` starts at no more than `longest_chain`.
+    if extend(edit mesh, source, target, longer, next) { return true }
+  }
+
+  mesh.apply(flip.reversed())
   false
 }

@@ -60,3 +60,12 @@ fn refusal_of(scene: Scene) -> Refusal? {
   _ = Warp(frame, scene.landmarks()) catch refusal { return refusal }
   none
 }
+
+// The last landmark crosses the line between the first two. It's also joined to two far ones, and
+// can only be freed from them once the edge between those has been flipped.
+test "a fold is cured after a flip beside it has made room" {
+  still = [(490, 500), (510, 500), (500, 470), (700, 540), (300, 540), (500, 960)]
+  moved = landmark(500, 505, 500, 495)
+  warp = Warp(pinned_square(1_000), still.map(((x, y)) => landmark(x, y, x, y)) + [moved])
+  expect warp.forward(moved.source) == moved.target
+}
