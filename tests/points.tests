@@ -1,6 +1,6 @@
-import rubbersheet { Fraction, Outside, Point, Warp }
+import rubbersheet { Fraction, Frame, Landmark, Outside, Point, Warp }
 import ./model
-import ./scenes { Scene, landmark, pinned_square }
+import ./scenes { Scene, Spot, landmark, pinned_square }
 
 test "a point moves by its share of a landmark's move" {
   warp = Warp(pinned_square(12), [landmark(6, 6, 7, 4)])
@@ -53,3 +53,28 @@ test "the order of the landmarks doesn't matter, and nor do repeats" (scene: Sce
   (warp, landmarks) = scene.build()
   expect Warp(scene.frame(), landmarks.reversed() + landmarks).pieces() == warp.pieces()
 }
+
+test "the sources may be fractions, in a slanted or clockwise frame" (
+  scene: Scene,
+  p: Spot,
+  q: Spot,
+) {
+  frame = Frame(scene.frame().corners().map(swapped))
+  (warp, landmarks) = scenes.build_accepted(frame, scene.landmarks().map(swapped))
+  expect landmarks.all(pair => warp.forward(pair.source) == pair.target)
+
+  pieces = warp.pieces()
+  expect model.is_tiling(
+    pieces.map(piece => piece.source),
+    frame.corners().map(pair => pair.source),
+  )
+  expect model.is_tiling(
+    pieces.map(piece => piece.target),
+    frame.corners().map(pair => pair.target),
+  )
+  line = [p.point(), q.point()]
+  expect warp.forward_line(warp.backward_line(line))
+    == model.subdivided(model.inverse(pieces), line)
+}
+
+fn swapped(pair: Landmark) -> Landmark { Landmark { source: pair.target, target: pair.source } }

@@ -41,10 +41,10 @@ fn moved(coordinate: Int, halves: Int) -> Fraction {
   Fraction(2 * coordinate + if 0 < coordinate < 8 { halves } else { 0 }, 2)
 }
 
+pub fn Scene.build(self) -> (Warp, List<Landmark>) { build_accepted(@frame(), @landmarks()) }
+
 // Drops an offending landmark until the warp is accepted, as a user would, and returns the rest.
-pub fn Scene.build(self) -> (Warp, List<Landmark>) {
-  frame = @frame()
-  var landmarks = @landmarks()
+pub fn build_accepted(frame: Frame, take landmarks: List<Landmark>) -> (Warp, List<Landmark>) {
   loop {
     warp = Warp(frame, landmarks) catch refusal {
       _ = landmarks.remove(refusal.landmarks[0])
