@@ -51,6 +51,8 @@ data Chain { flips_left: Int, folds_added: Int = 0, rim: List<Face> = [] }
 // Flips the first edge of `side`, and goes on around the chain's rim until there are fewer folds
 // than the chain began with. Returns false, with the faces as they were, if there's no way to.
 fn extend(edit mesh: Mesh, source: Sheet, target: Sheet, chain: Chain, side: Face) -> Bool {
+  decreases chain.flips_left
+
   face = mesh.face_on(side.a, side.b) else return false
   flip = mesh.flip_of(face) else return false
   if not flip.after.all(new_face => source.is_upright(new_face)) { return false }
