@@ -1,4 +1,6 @@
-// Reversible rubber sheet warps.
+// Reversible rubber sheet warps. A Warp stretches the sheet inside a Frame so that each Landmark's
+// source lands exactly on its target, and carries points and polylines either way in exact
+// fractions. README.md has an example.
 
 pub module
 
