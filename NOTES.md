@@ -6,8 +6,10 @@
 - **Which landmarks are "offending"?** A triangle is inverted by its three corners together, and
   geometry can't tell which of them is wrong. So every landmark at a corner of a remaining fold is
   listed.
-- **How hard should the package look for a cure?** Flips are tried around each fold, and not in every
-  possible order. So a warp can be refused though some distant triangulation would have no fold.
+- **How hard should the package look for a cure?** It tries chains of up to three flips at and beside
+  each fold, and keeps one only if it leaves fewer folds. So a warp can be refused though some very
+  different triangulation would have no fold.
+- **May a frame be concave?** Here it has to be convex on both sides, and turn at every corner.
 
 ## What must always hold
 1. Every landmark lands exactly on its partner, in both directions.
@@ -18,3 +20,19 @@
 6. A warped polyline is the true image of my line: it has a vertex wherever the line crosses between
    triangles, and no others but my own.
 7. Nothing is rounded, unless I ask for a float.
+
+## Other rules
+- The triangles are the Delaunay triangulation of the sources and the frame's corners, apart from
+  flips that cure folds. So swapping sources and targets may give different triangles, and the
+  inverse of a warp is its `backward`.
+- The order of the landmarks doesn't change the warp, and nor does where the frame's list of corners
+  starts or which way it runs.
+- A landmark that's repeated, or that equals a corner of the frame and its partner, counts once. If
+  it offends, each of its indexes is listed.
+- A warp needs no landmarks. A fitted frame needs three that aren't in line.
+- A polyline keeps all of its own vertices, even repeated ones, and an empty one maps to an empty one.
+- A line gets a vertex at each crossing even if it doesn't bend there. One that runs along an edge
+  gets a vertex only at each landmark that it passes through.
+- A polyline that's warped there and back keeps the vertices that were added, which are on the
+  original line.
+- A number in text is a whole number, a decimal or a ratio, with no exponent and no spaces.
