@@ -1,38 +1,36 @@
 import rubbersheet { Fraction, Outside, Point, Warp }
 import ./model
-import ./scenes { Scene, Spot, landmark, pinned_square }
+import ./scenes { Scene, Spot, landmark, pinned_square, points }
 
 // The landmark is joined to the four corners.
 fn pyramid() -> Warp { Warp(pinned_square(12), [landmark(6, 6, 8, 4)]) }
 
-fn line(vertices: [(Int, Int)]) -> List<Point> { vertices.map(((x, y)) => Point.at(x, y)) }
-
 test "a line bends where it crosses between triangles" {
-  bent = line([(0, 3), (4, 2), (10, 2), (12, 3)])
-  expect pyramid().forward_line(line([(0, 3), (12, 3)])) == bent
-  expect pyramid().backward_line(bent) == line([(0, 3), (3, 3), (9, 3), (12, 3)])
+  bent = points([(0, 3), (4, 2), (10, 2), (12, 3)])
+  expect pyramid().forward_line(points([(0, 3), (12, 3)])) == bent
+  expect pyramid().backward_line(bent) == points([(0, 3), (3, 3), (9, 3), (12, 3)])
 }
 
 test "a line through a landmark gets one vertex there" {
-  expect pyramid().forward_line(line([(0, 6), (12, 6)])) == line([(0, 6), (8, 4), (12, 6)])
-  expect pyramid().forward_line(line([(0, 0), (12, 12)])) == line([(0, 0), (8, 4), (12, 12)])
+  expect pyramid().forward_line(points([(0, 6), (12, 6)])) == points([(0, 6), (8, 4), (12, 6)])
+  expect pyramid().forward_line(points([(0, 0), (12, 12)])) == points([(0, 0), (8, 4), (12, 12)])
 }
 
 test "a line along the frame, or one with no length, gets no more vertices" {
-  rim = line([(0, 0), (12, 0), (12, 12), (0, 12), (0, 0)])
-  still = each(rim, line([]), line([(0, 5)]), line([(0, 5), (0, 5), (0, 5)]))
+  rim = points([(0, 0), (12, 0), (12, 12), (0, 12), (0, 0)])
+  still = each(rim, points([]), points([(0, 5)]), points([(0, 5), (0, 5), (0, 5)]))
   expect pyramid().forward_line(still) == still
 }
 
 test "every vertex outside the frame is reported" {
-  stray = line([(1, 1), (13, 1), (5, 5), (5, -1)])
-  expect pyramid().forward_line(stray) fails Outside { points: line([(13, 1), (5, -1)]) }
-  expect pyramid().backward_line(stray) fails Outside { points: line([(13, 1), (5, -1)]) }
+  stray = points([(1, 1), (13, 1), (5, 5), (5, -1)])
+  expect pyramid().forward_line(stray) fails Outside { points: points([(13, 1), (5, -1)]) }
+  expect pyramid().backward_line(stray) fails Outside { points: points([(13, 1), (5, -1)]) }
 }
 
 test "a line gets the vertices that the model says" (scene: Scene, spots: [Spot; 4]) {
   warp = scene.build().0
-  source = spots.map(spot => spot.point())
+  source = spots.map(spot => scene.shape.point(spot))
   vertices = model.subdivided(warp.pieces(), source)
   expect warp.forward_line(source) == vertices.map(p => warp.forward(p))
   expect warp.backward_line(warp.forward_line(source)) == vertices
@@ -45,7 +43,7 @@ test "a line gets the vertices that the model says" (scene: Scene, spots: [Spot;
 
 test "no bend is missed between two vertices" (scene: Scene, p: Spot, q: Spot) {
   warp = scene.build().0
-  image = warp.forward_line([p.point(), q.point()])
+  image = warp.forward_line([scene.shape.point(p), scene.shape.point(q)])
   for i in 1..image.size {
     (start, end) = (warp.backward(image[i - 1]), warp.backward(image[i]))
     for part in [Fraction(1, 100), Fraction(1, 2), Fraction(99, 100)] {

@@ -71,6 +71,13 @@ pub fn holds(polygon: [Point], p: Point) -> Bool {
   not (sides.has(1) and sides.has(-1))
 }
 
+// Returns the edges that p is in line with, each by the index of the corner that it starts at.
+pub fn edges_through(polygon: [Point], p: Point) -> List<Int> {
+  List
+    .filled_by(polygon.size, i => i)
+    .filter(i => sign(area(polygon[i], polygon[(i + 1) % polygon.size], p)) == 0)
+}
+
 pub fn between(p: Point, q: Point, part: Fraction) -> Point {
   Point(p.x().add(q.x().sub(p.x()).mul(part)), p.y().add(q.y().sub(p.y()).mul(part)))
 }

@@ -37,7 +37,7 @@ test "points go where the model says, and come back" (scene: Scene, spots: [(Hal
   for (x, y) in spots {
     source = Point(Fraction(x, 2), Fraction(y, 2))
     target = scene.view.show(source)
-    if 0 <= x <= 16 and 0 <= y <= 16 {
+    if model.holds(scene.shape.corners(), source) {
       expect model.images(pieces, source) == [warp.forward(source)]
       expect model.images(model.inverse(pieces), target) == [warp.backward(target)]
       expect warp.backward(warp.forward(source)) == source
@@ -72,7 +72,7 @@ test "the sources may be fractions, in a slanted or clockwise frame" (
     pieces.map(piece => piece.target),
     frame.corners().map(pair => pair.target),
   )
-  line = [p.point(), q.point()]
+  line = [scene.shape.point(p), scene.shape.point(q)]
   expect warp.forward_line(warp.backward_line(line))
     == model.subdivided(model.inverse(pieces), line)
 }

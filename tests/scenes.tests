@@ -2,6 +2,7 @@
 // circle or lie on the frame.
 
 import rubbersheet { Fraction, Frame, Landmark, Point, Warp, rectangle }
+import ./model
 
 pub data Spot { x: Int where 0 <= it <= 8, y: Int where 0 <= it <= 8 }
 pub data Move { from: Spot, right: Int where -3 <= it <= 3, up: Int where -3 <= it <= 3 }
@@ -9,9 +10,39 @@ pub data Move { from: Spot, right: Int where -3 <= it <= 3, up: Int where -3 <= 
 // How the target is seen. Each keeps straight lines straight, so none of them adds or cures a fold.
 pub type View = same | mirrored | in_perspective
 
-pub data Scene { moves: List<Move>, view: View } where moves.size <= 12
+pub type Shape = square | triangle | pentagon | octagon
 
-pub fn Spot.point(self) -> Point { Point.at(@x, @y) }
+pub data Scene { moves: List<Move>, view: View, shape: Shape } where moves.size <= 12
+
+pub fn Shape.corners(self) -> List<Point> {
+  match self {
+    :square => points([(0, 0), (8, 0), (8, 8), (0, 8)])
+    :triangle => points([(0, 0), (8, 0), (4, 8)])
+    :pentagon => points([(0, 0), (8, 0), (8, 4), (4, 8), (0, 4)])
+    :octagon => points([(2, 0), (6, 0), (8, 2), (8, 6), (6, 8), (2, 8), (0, 6), (0, 2)])
+  }
+}
+
+// Returns the spot, or if the shape doesn't hold it, a point that's nearer the middle.
+pub fn Shape.point(self, spot: Spot) -> Point {
+  var p = Point.at(spot.x, spot.y)
+  while not model.holds(@corners(), p) { p = model.between(p, Point.at(4, 4), Fraction(1, 2)) }
+  p
+}
+
+// Returns where a move ends. One that starts on an edge slides along it, and a corner stays put.
+fn Shape.end_of(self, move: Move) -> Point {
+  (corners, start) = (@corners(), @point(move.from))
+  match model.edges_through(corners, start) {
+    [] => Point(start.x().add(Fraction(move.right, 2)), start.y().add(Fraction(move.up, 2)))
+    [edge] => {
+      (a, b) = (corners[edge], corners[(edge + 1) % corners.size])
+      part = Fraction(move.right, 16)
+      Point(start.x().add(b.x().sub(a.x()).mul(part)), start.y().add(b.y().sub(a.y()).mul(part)))
+    }
+    else => start
+  }
+}
 
 pub fn View.show(self, p: Point) -> Point {
   match self {
@@ -25,20 +56,13 @@ pub fn View.show(self, p: Point) -> Point {
 }
 
 pub fn Scene.frame(self) -> Frame {
-  corners = rectangle(Point.at(0, 0), Point.at(8, 8))
-  Frame(corners.map(corner => Landmark { source: corner, target: @view.show(corner) }))
+  Frame(@shape.corners().map(corner => Landmark { source: corner, target: @view.show(corner) }))
 }
 
 pub fn Scene.landmarks(self) -> List<Landmark> {
   @moves.map(move => {
-    target = Point(moved(move.from.x, move.right), moved(move.from.y, move.up))
-    Landmark { source: move.from.point(), target: @view.show(target) }
+    Landmark { source: @shape.point(move.from), target: @view.show(@shape.end_of(move)) }
   })
-}
-
-// A coordinate that's on the frame stays there.
-fn moved(coordinate: Int, halves: Int) -> Fraction {
-  Fraction(2 * coordinate + if 0 < coordinate < 8 { halves } else { 0 }, 2)
 }
 
 pub fn Scene.build(self) -> (Warp, List<Landmark>) { build_accepted(@frame(), @landmarks()) }
@@ -62,3 +86,5 @@ pub fn landmark(x: Int, y: Int, to_x: Int, to_y: Int) -> Landmark {
 pub fn pinned_square(side: Int) -> Frame {
   Frame.pinned(rectangle(Point.at(0, 0), Point.at(side, side)))
 }
+
+pub fn points(pairs: [(Int, Int)]) -> List<Point> { pairs.map(((x, y)) => Point.at(x, y)) }
