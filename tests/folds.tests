@@ -1,5 +1,5 @@
 import rubbersheet { Point, Refusal, Warp }
-import ./scenes { Scene, View, landmark, pinned_square }
+import ./scenes { Scene, View, landmark, pinned_square, refusal_of }
 
 fn has_edge(warp: Warp, a: Point, b: Point) -> Bool {
   warp.pieces().any(piece => piece.source.has(a) and piece.source.has(b))
@@ -52,13 +52,8 @@ test "landmarks that agree with the frame are never refused" (scene: Scene) {
 
 test "mirroring the target or seeing it in perspective changes no verdict" (scene: Scene) {
   plain = Scene { ..scene, view: View.same }
-  expect refusal_of(scene) == refusal_of(plain)
-}
-
-fn refusal_of(scene: Scene) -> Refusal? {
-  frame = scene.frame()
-  _ = Warp(frame, scene.landmarks()) catch refusal { return refusal }
-  none
+  expect refusal_of(scene.frame(), scene.landmarks())
+    == refusal_of(plain.frame(), plain.landmarks())
 }
 
 // The last landmark crosses the line between the first two. It's also joined to two far ones, and

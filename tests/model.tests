@@ -1,7 +1,7 @@
 // A slow, plain account of a warp, from its list of pieces. It works in fractions, searches every
 // piece, and uses none of the package's geometry.
 
-import rubbersheet { Fraction, Piece, Point }
+import rubbersheet { Fraction, Landmark, Piece, Point, Reason, Refusal }
 
 // Twice the signed area of a triangle.
 pub fn area(a: Point, b: Point, c: Point) -> Fraction {
@@ -109,4 +109,24 @@ fn meeting(a: Point, b: Point, p: Point, q: Point) -> Fraction? {
   (at_p, at_q) = (area(a, b, p), area(a, b, q))
   if sign(at_p) * sign(at_q) >= 0 or sign(area(p, q, a)) * sign(area(p, q, b)) > 0 { return none }
   quotient(at_p, at_p.sub(at_q))
+}
+
+// Returns the refusal that README.md gives for any reason but a fold, if there is one.
+pub fn screened(corners: [Landmark], landmarks: [Landmark]) -> Refusal? {
+  (source, target) = (corners.map(pair => pair.source), corners.map(pair => pair.target))
+  for reason in [Reason.outside_frame, :off_edge, :clash] {
+    offenders = List<Size>.filled_by(landmarks.size, i => i).filter(i => {
+      pair = landmarks[i]
+      match reason {
+        :outside_frame => not holds(source, pair.source) or not holds(target, pair.target)
+        :off_edge => edges_through(source, pair.source) != edges_through(target, pair.target)
+        else =>
+          landmarks.any(other => (other.source == pair.source) != (other.target == pair.target))
+      }
+    })
+
+    if not offenders.is_empty() { return Refusal { reason, landmarks: offenders } }
+  }
+
+  none
 }

@@ -1,7 +1,7 @@
 // Generated warps. They're on a small grid, so that points often repeat, fall in line, share a
 // circle or lie on the frame.
 
-import rubbersheet { Fraction, Frame, Landmark, Point, Warp, rectangle }
+import rubbersheet { Fraction, Frame, Landmark, Point, Refusal, Warp, rectangle }
 import ./model
 
 pub data Spot { x: Int where 0 <= it <= 8, y: Int where 0 <= it <= 8 }
@@ -77,6 +77,11 @@ pub fn build_accepted(frame: Frame, take landmarks: List<Landmark>) -> (Warp, Li
 
     return (warp, landmarks)
   }
+}
+
+pub fn refusal_of(frame: Frame, landmarks: [Landmark]) -> Refusal? {
+  _ = Warp(frame, landmarks) catch refusal { return refusal }
+  none
 }
 
 pub fn landmark(x: Int, y: Int, to_x: Int, to_y: Int) -> Landmark {
