@@ -1,4 +1,5 @@
 import rubbersheet { Point, Refusal, Warp }
+import ./model
 import ./scenes { Scene, View, landmark, pinned_square, refusal_of }
 
 fn has_edge(warp: Warp, a: Point, b: Point) -> Bool {
@@ -48,6 +49,23 @@ test "a mistyped landmark is named, with only its neighbors" {
 test "landmarks that agree with the frame are never refused" (scene: Scene) {
   still = Scene { ..scene, moves: scene.moves.map(move => scenes.Move { ..move, right: 0, up: 0 }) }
   _ = Warp(still.frame(), still.landmarks())
+}
+
+test "crowded landmarks are refused only with cause, and edges flipped only for a fold" {
+  var flipped = 0, refused = 0
+  for seed in 0..60 {
+    scene = Scene.crowded(seed)
+    (warp, landmarks) = scene.build()
+    corners = scene.frame().corners()
+    before = scenes.unflipped(corners, landmarks)
+    has_fold = before.any(piece => model.is_fold(piece, scenes.target_sense(corners)))
+    expect (Set.of(warp.pieces()) != Set.of(before)) == has_fold
+    if has_fold { flipped += 1 }
+    if landmarks.size < scene.moves.size { refused += 1 }
+  }
+
+  // Both outcomes were really tried.
+  expect flipped >= 10 and refused >= 10
 }
 
 test "mirroring the target or seeing it in perspective changes no verdict" (scene: Scene) {

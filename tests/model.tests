@@ -1,6 +1,7 @@
 // A slow, plain account of a warp, from its list of pieces. It works in fractions, searches every
 // piece, and uses none of the package's geometry.
 
+import arrays
 import rubbersheet { Fraction, Landmark, Piece, Point, Reason, Refusal }
 
 // Twice the signed area of a triangle.
@@ -12,9 +13,9 @@ pub fn sign(n: Fraction) -> Int { n.numerator.sign() }
 
 pub fn quotient(a: Fraction, b: Fraction) -> Fraction { a.div(b) else panic("division by 0") }
 
-pub fn inverse(pieces: [Piece]) -> List<Piece> {
-  pieces.map(piece => Piece { source: piece.target, target: piece.source })
-}
+pub fn inverse(pieces: [Piece]) -> List<Piece> { pieces.map(reversed) }
+
+fn reversed(piece: Piece) -> Piece { Piece { source: piece.target, target: piece.source } }
 
 // Returns each different place that a piece which holds p sends it to.
 pub fn images(pieces: [Piece], p: Point) -> List<Point> {
@@ -129,4 +130,39 @@ pub fn screened(corners: [Landmark], landmarks: [Landmark]) -> Refusal? {
   }
 
   none
+}
+
+// Whether a piece is flat on the target, or runs the other way from `sense`.
+pub fn is_fold(piece: Piece, sense: Int) -> Bool {
+  sign(area(piece.target[0], piece.target[1], piece.target[2])) != sense
+}
+
+// Whether there's no fold, or swapping one edge for the other diagonal would leave none.
+pub fn is_within_one_flip(pieces: [Piece], sense: Int) -> Bool {
+  folds = pieces.filter(piece => is_fold(piece, sense))
+  fold = folds.first() else return true
+  for neighbor in pieces {
+    if not folds.all(piece => piece == fold or piece == neighbor) { continue }
+    for one in rotations(fold) {
+      for other in rotations(neighbor) {
+        if one[0] != other[1] or one[1] != other[0] { continue }
+        flipped = [piece_of(one[2], one[0], other[2]), piece_of(other[2], one[1], one[2])]
+        if flipped.all(piece => not is_fold(piece, sense) and not is_fold(reversed(piece), 1)) {
+          return true
+        }
+      }
+    }
+  }
+
+  false
+}
+
+pub fn piece_of(a: Landmark, b: Landmark, c: Landmark) -> Piece {
+  Piece { source: [a.source, b.source, c.source], target: [a.target, b.target, c.target] }
+}
+
+fn rotations(piece: Piece) -> List<List<Landmark>> {
+  [a, b, c] =
+    arrays.map([0, 1, 2], i => Landmark { source: piece.source[i], target: piece.target[i] })
+  [[a, b, c], [b, c, a], [c, a, b]]
 }

@@ -1,7 +1,9 @@
 // Generated warps. They're on a small grid, so that points often repeat, fall in line, share a
 // circle or lie on the frame.
 
-import rubbersheet { Fraction, Frame, Landmark, Point, Refusal, Warp, rectangle }
+import arrays
+import random
+import rubbersheet { Fraction, Frame, Landmark, Piece, Point, Refusal, Warp, rectangle }
 import ./model
 
 pub data Spot { x: Int where 0 <= it <= 8, y: Int where 0 <= it <= 8 }
@@ -13,6 +15,17 @@ pub type View = same | mirrored | in_perspective
 pub type Shape = square | triangle | pentagon | octagon
 
 pub data Scene { moves: List<Move>, view: View, shape: Shape } where moves.size <= 12
+
+// Returns a scene with 12 moves. A generated Scene often has too few to fold.
+pub fn Scene.crowded(seed: Int) -> Scene {
+  var rng = random.new(seed)
+  moves = List.filled_by(12, _ => {
+    from = Spot { x: rng.between(0, 8), y: rng.between(0, 8) }
+    Move { from, right: rng.between(-3, 3), up: rng.between(-3, 3) }
+  })
+
+  Scene { moves, view: View.all[rng.below(3)], shape: Shape.all[rng.below(4)] }
+}
 
 pub fn Shape.corners(self) -> List<Point> {
   match self {
@@ -68,15 +81,40 @@ pub fn Scene.landmarks(self) -> List<Landmark> {
 pub fn Scene.build(self) -> (Warp, List<Landmark>) { build_accepted(@frame(), @landmarks()) }
 
 // Drops an offending landmark until the warp is accepted, as a user would, and returns the rest.
+// Each refusal has to be deserved, or a package that refused good landmarks would pass unnoticed.
 pub fn build_accepted(frame: Frame, take landmarks: List<Landmark>) -> (Warp, List<Landmark>) {
   loop {
     warp = Warp(frame, landmarks) catch refusal {
+      expect_deserved(frame, landmarks, refusal)
       _ = landmarks.remove(refusal.landmarks[0])
       continue
     }
 
+    expect model.screened(frame.corners(), landmarks) is none
     return (warp, landmarks)
   }
+}
+
+fn expect_deserved(frame: Frame, landmarks: [Landmark], refusal: Refusal) {
+  corners = frame.corners()
+  if model.screened(corners, landmarks) is some(expected) {
+    expect refusal == expected
+  } else {
+    expect refusal.reason == :fold
+    expect not model.is_within_one_flip(unflipped(corners, landmarks), target_sense(corners))
+  }
+}
+
+pub fn target_sense(corners: [Landmark]) -> Int {
+  model.sign(model.area(corners[0].target, corners[1].target, corners[2].target))
+}
+
+// Returns the pieces as they are before any flip. They come from a warp that moves nothing.
+pub fn unflipped(corners: [Landmark], landmarks: [Landmark]) -> List<Piece> {
+  partners = Map.of(corners + landmarks, pair => (pair.source, pair.target))
+  frame = Frame.pinned(corners.map(pair => pair.source))
+  still = Warp(frame, landmarks.map(pair => Landmark { ..pair, target: pair.source }))
+  still.pieces().map(piece => Piece { ..piece, target: arrays.map(piece.source, p => partners[p]) })
 }
 
 pub fn refusal_of(frame: Frame, landmarks: [Landmark]) -> Refusal? {
