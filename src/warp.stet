@@ -64,6 +64,7 @@ fn blame(folds: [Face], source: Sheet, landmarks: [Landmark]) -> Refusal {
 // Maps a point of the source to the target.
 pub fn Warp.forward(self, point: Point) -> Point fails Outside {
   claim fails == not @source.outline.holds(point)
+  claim if fails Outside(outside) { outside.points == [point] }
   claim if succeeds { is_image(@mesh, @source, point, @target, result) }
 
   map_point(@mesh, @source, @target, point)
@@ -72,6 +73,7 @@ pub fn Warp.forward(self, point: Point) -> Point fails Outside {
 // Maps a point of the target to the source.
 pub fn Warp.backward(self, point: Point) -> Point fails Outside {
   claim fails == not @target.outline.holds(point)
+  claim if fails Outside(outside) { outside.points == [point] }
   claim if succeeds { is_image(@mesh, @target, point, @source, result) }
 
   map_point(@mesh, @target, @source, point)
@@ -106,6 +108,9 @@ fn carry_in(face: Face, from: Sheet, to: Sheet, point: Point) -> Point {
 // triangles. For a closed shape, repeat the first vertex at the end.
 pub fn Warp.forward_line(self, line: [Point]) -> List<Point> fails Outside {
   claim fails == line.any(point => not @source.outline.holds(point))
+  claim if fails Outside(outside) {
+    outside.points == line.filter(point => not @source.outline.holds(point))
+  }
 
   map_line(@mesh, @source, @target, line)
 }
@@ -113,12 +118,18 @@ pub fn Warp.forward_line(self, line: [Point]) -> List<Point> fails Outside {
 // Maps a polyline of the target to the source, as `forward_line` does the other way.
 pub fn Warp.backward_line(self, line: [Point]) -> List<Point> fails Outside {
   claim fails == line.any(point => not @target.outline.holds(point))
+  claim if fails Outside(outside) {
+    outside.points == line.filter(point => not @target.outline.holds(point))
+  }
 
   map_line(@mesh, @target, @source, line)
 }
 
 fn map_line(mesh: Mesh, from: Sheet, to: Sheet, line: [Point]) -> List<Point> fails Outside {
   claim fails == line.any(point => not from.outline.holds(point))
+  claim if fails Outside(outside) {
+    outside.points == line.filter(point => not from.outline.holds(point))
+  }
 
   // The frame is convex, so a line whose vertices are within it never leaves it.
   outside = line.filter(point => not from.outline.holds(point))

@@ -28,6 +28,22 @@ test "every vertex outside the frame is reported" {
   expect pyramid().backward_line(stray) fails Outside { points: points([(13, 1), (5, -1)]) }
 }
 
+test "stray vertices are all listed, in order and with their repeats" (
+  scene: Scene,
+  spots: List<Spot>,
+) {
+  warp = scene.build().0
+  line =
+    points([(9, 9), (4, 4), (-1, 4), (9, 9)] + spots.map(spot => (2 * spot.x - 4, 2 * spot.y - 4)))
+  strays = line.filter(p => not model.holds(scene.shape.corners(), p))
+  expect warp.forward_line(line) fails Outside { points: strays }
+
+  shown_strays = strays.map(p => scene.view.show(p))
+  expect warp.backward_line(line.map(p => scene.view.show(p))) fails Outside {
+    points: shown_strays,
+  }
+}
+
 test "a line gets the vertices that the model says" (scene: Scene, spots: [Spot; 4]) {
   warp = scene.build().0
   source = spots.map(spot => scene.shape.point(spot))
