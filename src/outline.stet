@@ -29,9 +29,7 @@ pub fn Outline.of(corners: [Point]) -> Outline? {
 
 // Whether p is inside the polygon or on one of its edges.
 pub fn Outline.holds(self, p: Point) -> Bool {
-  claim result == every i, corner in @corners {
-    area(corner, @corners[(i + 1) % @corners.size], p) * @sense >= 0
-  }
+  claim result == @encloses(p)
 
   for edge in 0..@corners.size {
     if @side(edge, p) < 0 { return false }
@@ -43,5 +41,19 @@ pub fn Outline.holds(self, p: Point) -> Bool {
 // Returns 1 if p is on the inner side of the edge that starts at this corner, -1 if it's on the
 // outer side, and 0 if it's in line with it.
 pub fn Outline.side(self, edge: Size, p: Point) -> Int {
+  claim edge < @corners.size and result == @depth(edge, p).sign()
+
   turn(@corners[edge], @corners[(edge + 1) % @corners.size], p) * @sense
+}
+
+// Positive on the inner side of the edge that starts at this corner, and 0 in line with it.
+pub spec fn Outline.depth(self, edge: Int, p: Point) -> Int {
+  require 0 <= edge < @corners.size
+
+  size = area(@corners[edge], @corners[if edge + 1 < @corners.size { edge + 1 } else { 0 }], p)
+  if @sense == 1 { size } else { -size }
+}
+
+pub spec fn Outline.encloses(self, p: Point) -> Bool {
+  every edge in 0..@corners.size { @depth(edge, p) >= 0 }
 }

@@ -7,7 +7,7 @@ import ./delaunay
 import ./frame { Frame, Landmark }
 import ./mesh { Face, Mesh }
 import ./point { Point, intersection }
-import ./refusal { Refusal, indexes_where, screen }
+import ./refusal { Refusal, indexes_of, screen }
 import ./sheet { Sheet }
 import ./triangle { carry, corresponds }
 import ./unfold { unfold }
@@ -57,7 +57,7 @@ fn blame(folds: [Face], source: Sheet, landmarks: [Landmark]) -> Refusal {
     for vertex in [face.a, face.b, face.c] { corners.add(source.points[vertex]) }
   }
 
-  offenders = indexes_where(landmarks, landmark => corners.has(landmark.source))
+  offenders = indexes_of(landmarks.map(landmark => corners.has(landmark.source)))
   Refusal { reason: :fold, landmarks: offenders }
 }
 
