@@ -12,6 +12,8 @@ pub fn Face.rotations(self) -> [Face; 3] {
 // Returns the face from its second and third edges.
 pub fn Face.other_sides(self) -> List<Face> { copy @rotations()[1..] }
 
+pub spec fn Face.starts_lowest(self) -> Bool { @a < @b and @a < @c }
+
 pub type Mesh {
   // For each directed edge, the third corner of the face on its left.
   apexes: Map<(Size, Size), Size>,
@@ -44,6 +46,8 @@ pub fn Mesh.has(self, face: Face) -> Bool { @apexes.get((face.a, face.b)) == fac
 
 // Returns each face once, starting from its lowest vertex.
 pub fn Mesh.faces(self) -> List<Face> {
+  claim every face: Face { result.has(face) == (@has(face) and face.starts_lowest()) }
+
   @apexes.filter_map(((a, b), c) => if a < b and a < c { Face { a, b, c } } else { none })
 }
 

@@ -20,7 +20,11 @@ pub fn Sheet.triangle(self, face: Face) -> Triangle {
 }
 
 // Whether a face has some area here, and runs the same way around as the outline.
-pub fn Sheet.is_upright(self, face: Face) -> Bool { @triangle(face).sense() == @outline.sense }
+pub fn Sheet.is_upright(self, face: Face) -> Bool {
+  claim result == @has_upright(face)
+
+  @triangle(face).sense() == @outline.sense
+}
 
 // Panics if a face isn't upright, which only a bug could cause.
 pub fn Sheet.check_unfolded(self, mesh: Mesh) {
@@ -107,4 +111,8 @@ pub spec fn Sheet.has_vertices(self, face: Face) -> Bool {
 
 pub spec fn Sheet.shape(self, face: Face) -> Triangle {
   Triangle { a: @points[face.a], b: @points[face.b], c: @points[face.c] }
+}
+
+pub spec fn Sheet.has_corner(self, face: Face, p: Point) -> Bool {
+  @points.get(face.a) == p or @points.get(face.b) == p or @points.get(face.c) == p
 }

@@ -11,11 +11,15 @@ const longest_chain = 3
 // Flips edges for as long as that leaves fewer folds, and returns the folds that remain. Every face
 // stays upright on the source.
 pub fn unfold(edit mesh: Mesh, source: Sheet, target: Sheet) -> List<Face> {
+  claim are_folds(result, mesh, target)
+
   var folds = find_folds(mesh, target)
 
   // Short chains go first, so that the mesh stays as close to Delaunay as it can.
   var length = 1
   while length <= longest_chain and not folds.is_empty() {
+    invariant are_folds(folds, mesh, target)
+
     for fold in folds {
       if not mesh.has(fold) { continue }
       for side in sides_near(mesh, fold) {
@@ -31,7 +35,16 @@ pub fn unfold(edit mesh: Mesh, source: Sheet, target: Sheet) -> List<Face> {
   folds
 }
 
+// Whether these are all the faces that are inverted or flat on the target, and no others.
+pub spec fn are_folds(folds: [Face], mesh: Mesh, target: Sheet) -> Bool {
+  every face: Face {
+    folds.has(face) == (mesh.has(face) and face.starts_lowest() and not target.has_upright(face))
+  }
+}
+
 fn find_folds(mesh: Mesh, target: Sheet) -> List<Face> {
+  claim are_folds(result, mesh, target)
+
   mesh.faces().filter(face => not target.is_upright(face))
 }
 

@@ -3,14 +3,13 @@
 // The mesh fills a convex frame, its rim is stretched edge by edge onto another, and every face is
 // upright on both sides. Together those make the warp one-to-one.
 
-import ./delaunay
 import ./frame { Frame, Landmark }
+import ./layout { Layout, lay_out }
 import ./mesh { Face, Mesh }
 import ./point { Point, intersection }
-import ./refusal { Refusal, indexes_of, screen }
+import ./refusal { Refusal, is_screened_out, passes_screen, screen }
 import ./sheet { Sheet }
 import ./triangle { carry, corresponds }
-import ./unfold { unfold }
 
 pub type Warp { mesh: Mesh, source: Sheet, target: Sheet }
   // No triangle is inverted or flat, on either side.
@@ -33,32 +32,23 @@ pub fn Warp.new(frame: Frame, landmarks: [Landmark]) -> Warp fails Refusal {
     result.source.outline == frame.source and result.target.outline == frame.target
   }
 
+  claim if succeeds { passes_screen(frame, landmarks) }
+  claim if fails Refusal(refusal) {
+    if passes_screen(frame, landmarks) {
+      lay_out(frame, landmarks).is_blamed_by(refusal, landmarks)
+    } else {
+      is_screened_out(frame, landmarks, refusal)
+    }
+  }
+
   screen(frame, landmarks)
+  attempt = lay_out(frame, landmarks)
+  if not attempt.folds.is_empty() { fail attempt.blame(landmarks) }
 
-  // Sorting makes the mesh the same for any order of the landmarks.
-  var vertices = Set.of(landmarks).difference(Set.of(frame.corners())).keys()
-  vertices.sort_with((a, b) => a.source.precedes(b.source))
-  source = Sheet(frame.source, vertices.map(landmark => landmark.source))
-  target = Sheet(frame.target, vertices.map(landmark => landmark.target))
-
-  var mesh = delaunay.triangulate(source)
-  folds = unfold(edit mesh, source, target)
-  if not folds.is_empty() { fail blame(folds, source, landmarks) }
-
+  Layout { mesh, source, target, .. } = take attempt
   source.check_unfolded(mesh)
   target.check_unfolded(mesh)
   Warp { mesh, source, target }
-}
-
-// Names the landmarks at the corners of the folded faces.
-fn blame(folds: [Face], source: Sheet, landmarks: [Landmark]) -> Refusal {
-  var corners = Set<Point>()
-  for face in folds {
-    for vertex in [face.a, face.b, face.c] { corners.add(source.points[vertex]) }
-  }
-
-  offenders = indexes_of(landmarks.map(landmark => corners.has(landmark.source)))
-  Refusal { reason: :fold, landmarks: offenders }
 }
 
 // Maps a point of the source to the target.

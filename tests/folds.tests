@@ -1,4 +1,5 @@
-import rubbersheet { Point, Refusal, Warp }
+import random
+import rubbersheet { Landmark, Point, Refusal, Warp }
 import ./model
 import ./scenes { Scene, View, landmark, pinned_square, refusal_of }
 
@@ -27,6 +28,34 @@ test "landmarks that change places on the frame are named, with their triangle's
     landmark(4, 0, 6, 0),
   ]
   expect Warp(pinned_square(10), landmarks) fails Refusal { reason: :fold, landmarks: [0, 2, 3] }
+}
+
+// Each site has two landmarks on the frame's bottom edge and one above them. Where those two change
+// places, no flip can help.
+test "every fold is named, by the indexes that were given" (are_swapped: [Bool; 5], seed: Int) {
+  var given = List<(Landmark, Bool)>()
+  for site, is_swapped in are_swapped {
+    (x, shift) = (100 + 200 * site, if is_swapped { 4 } else { 0 })
+    given.push((landmark(x - 2, 0, x - 2 + shift, 0), is_swapped))
+    given.push((landmark(x + 2, 0, x + 2 - shift, 0), is_swapped))
+    given.push((landmark(x, 3, x, 3), is_swapped))
+    given.push((landmark(x, 50, x, 50), false))
+  }
+
+  // Some are given twice, and one is a corner of the frame, so the mesh has fewer vertices.
+  var rng = random.new(seed)
+  for _ in 0..6 { given.push(given[rng.below(given.size)]) }
+  given.push((landmark(0, 0, 0, 0), false))
+  rng.shuffle(edit given)
+
+  offenders = List<Size>.filled_by(given.size, i => i).filter(i => given[i].1)
+  expected: Refusal? = if offenders.is_empty() {
+    none
+  } else {
+    Refusal { reason: :fold, landmarks: offenders }
+  }
+
+  expect refusal_of(pinned_square(1_000), given.map(entry => entry.0)) == expected
 }
 
 test "a mistyped landmark is named, with only its neighbors" {

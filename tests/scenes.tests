@@ -102,6 +102,11 @@ fn expect_deserved(frame: Frame, landmarks: [Landmark], refusal: Refusal) {
   } else {
     expect refusal.reason == :fold
     expect not model.is_within_one_flip(unflipped(corners, landmarks), target_sense(corners))
+
+    // Someone is named, and each of them is a corner of a fold with others who are, or the frame.
+    named = refusal.landmarks.map(i => landmarks[i])
+    expect not named.is_empty()
+    expect named.all(pair => model.could_fold(pair, named + corners, target_sense(corners)))
   }
 }
 

@@ -1,0 +1,59 @@
+// The best mesh that could be found for some landmarks, and who is to blame if it still folds.
+
+import ./delaunay
+import ./frame { Frame, Landmark }
+import ./mesh { Face, Mesh }
+import ./point { Point }
+import ./refusal { Refusal, indexes_of, lists }
+import ./sheet { Sheet }
+import ./unfold { are_folds, unfold }
+
+pub data Layout { mesh: Mesh, source: Sheet, target: Sheet, folds: List<Face> }
+
+// The landmarks have to have passed `screen`.
+pub fn lay_out(frame: Frame, landmarks: [Landmark]) -> Layout {
+  claim result.source.outline == frame.source and result.target.outline == frame.target
+  claim are_folds(result.folds, result.mesh, result.target)
+
+  // Sorting makes the mesh the same for any order of the landmarks.
+  var vertices = Set.of(landmarks).difference(Set.of(frame.corners())).keys()
+  vertices.sort_with((a, b) => a.source.precedes(b.source))
+  source = Sheet(frame.source, vertices.map(landmark => landmark.source))
+  target = Sheet(frame.target, vertices.map(landmark => landmark.target))
+
+  var mesh = delaunay.triangulate(source)
+  folds = unfold(edit mesh, source, target)
+  Layout { mesh, source, target, folds }
+}
+
+// Names the landmarks at the corners of the folded faces.
+pub fn Layout.blame(self, landmarks: [Landmark]) -> Refusal {
+  claim result.reason == :fold
+  claim lists(result.landmarks, landmarks, landmark => @is_at_fold(landmark.source))
+
+  var corners = Set<Point>()
+  for i, face in @folds {
+    invariant every p: Point {
+      corners.has(p) == any fold in @folds[..i] { @source.has_corner(fold, p) }
+    }
+
+    corners.add(@source.points[face.a])
+    corners.add(@source.points[face.b])
+    corners.add(@source.points[face.c])
+  }
+
+  offenders = indexes_of(landmarks.map(landmark => corners.has(landmark.source)))
+  Refusal { reason: :fold, landmarks: offenders }
+}
+
+// Whether a fold remains, and the refusal lists just the landmarks that are at a corner of one.
+pub spec fn Layout.is_blamed_by(self, refusal: Refusal, landmarks: [Landmark]) -> Bool {
+  are_folds(@folds, @mesh, @target)
+    and not @folds.is_empty()
+    and refusal.reason == :fold
+    and lists(refusal.landmarks, landmarks, landmark => @is_at_fold(landmark.source))
+}
+
+spec fn Layout.is_at_fold(self, p: Point) -> Bool {
+  any fold in @folds { @source.has_corner(fold, p) }
+}
