@@ -5,12 +5,13 @@
 pub data Face { a: Size, b: Size, c: Size }
 
 // Returns the face three times, once from each edge.
-pub fn Face.rotations(self) -> [Face; 3] {
-  [self, Face { a: @b, b: @c, c: @a }, Face { a: @c, b: @a, c: @b }]
-}
+pub fn Face.rotations(self) -> [Face; 3] { [self, @next(), @next().next()] }
 
 // Returns the face from its second and third edges.
 pub fn Face.other_sides(self) -> List<Face> { copy @rotations()[1..] }
+
+// Returns the face from its second edge.
+pub fn Face.next(self) -> Face { Face { a: @b, b: @c, c: @a } }
 
 pub spec fn Face.starts_lowest(self) -> Bool { @a < @b and @a < @c }
 
@@ -58,6 +59,41 @@ pub fn Mesh.sides(self) -> List<Face> {
   }
 
   @apexes.map(((a, b), c) => Face { a, b, c })
+}
+
+// Returns the faces whose first edge has no face on its other side.
+pub fn Mesh.rim(self) -> List<Face> {
+  claim every side: Face {
+    if @has(side) and @across(side) is none { result.has(side) }
+  }
+
+  @sides().filter(side => @across(side) is none)
+}
+
+pub fn Mesh.check_joints(self, vertex_count: Size) -> Bool {
+  claim if result { @is_joined(vertex_count) }
+
+  if not @sides().all(side => side.a != side.b and @has(side.next())) { return false }
+  for vertex in 0..vertex_count {
+    invariant every done in 0..vertex { @uses_vertex(done) }
+
+    neighbor = @spokes.get(vertex) else return false
+    face = @face_on(vertex, neighbor) else return false
+    prove @has(face) and face.a == vertex
+  }
+
+  true
+}
+
+// Whether every face still has all three of its edges, and every vertex is a corner of one.
+pub spec fn Mesh.is_joined(self, vertex_count: Size) -> Bool {
+  (every side: Face {
+    if @has(side) { side.a != side.b and @has(side.next()) }
+  }) and every vertex in 0..vertex_count { @uses_vertex(vertex) }
+}
+
+pub spec fn Mesh.uses_vertex(self, vertex: Int) -> Bool {
+  any face: Face { @has(face) and face.a == vertex }
 }
 
 // Puts a new vertex inside a face, which becomes three.

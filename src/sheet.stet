@@ -2,7 +2,7 @@
 
 import ./mesh { Face, Mesh }
 import ./outline { Outline }
-import ./point { Point, turn }
+import ./point { Point, area, turn }
 import ./strips { Strips }
 import ./triangle { Triangle }
 
@@ -26,16 +26,18 @@ pub fn Sheet.is_upright(self, face: Face) -> Bool {
   @triangle(face).sense() == @outline.sense
 }
 
-// Panics if a face isn't upright, which only a bug could cause.
-pub fn Sheet.check_unfolded(self, mesh: Mesh) {
-  claim @is_unfolded(mesh)
+// Whether p is on the inner side of each of the face's edges, or in line with it.
+pub fn Sheet.check_covers(self, face: Face, p: Point) -> Bool {
+  claim result == @covers(face, p)
 
-  if not mesh.sides().all(face => @is_upright(face)) { panic("the mesh has a fold") }
+  @side(face, p) >= 0 and @side(face.next(), p) >= 0 and @side(face.next().next(), p) >= 0
 }
 
 // Returns 1 if p is on the face's side of its first edge, -1 if it's beyond that edge, and 0 if
 // it's in line with it.
 pub fn Sheet.side(self, face: Face, p: Point) -> Int {
+  claim result == @depth(face, p).sign()
+
   turn(@points[face.a], @points[face.b], p) * @outline.sense
 }
 
@@ -115,4 +117,20 @@ pub spec fn Sheet.shape(self, face: Face) -> Triangle {
 
 pub spec fn Sheet.has_corner(self, face: Face, p: Point) -> Bool {
   @points.get(face.a) == p or @points.get(face.b) == p or @points.get(face.c) == p
+}
+
+// Positive on the face's side of its first edge, and 0 in line with that edge.
+pub spec fn Sheet.depth(self, face: Face, p: Point) -> Int {
+  if face.a >= @points.size or face.b >= @points.size { return 0 }
+  size = area(@points[face.a], @points[face.b], p)
+  if @outline.sense == 1 { size } else { -size }
+}
+
+pub spec fn Sheet.covers(self, face: Face, p: Point) -> Bool {
+  @depth(face, p) >= 0 and @depth(face.next(), p) >= 0 and @depth(face.next().next(), p) >= 0
+}
+
+pub proof fn Sheet.upright_from_any_edge(self, face: Face) {
+  claim @has_upright(face.next()) == @has_upright(face)
+  claim @has_upright(face.next().next()) == @has_upright(face)
 }

@@ -17,6 +17,12 @@ pub fn Triangle.sense(self) -> Int {
   turn(@a, @b, @c)
 }
 
+// Returns the mean of the corners.
+pub fn Triangle.center(self) -> Point {
+  one = Integer.from_int(1)
+  @mean(one, one, one)
+}
+
 // Whether p is inside the triangle or on its outline.
 pub spec fn Triangle.holds(self, p: Point) -> Bool {
   @area() != 0

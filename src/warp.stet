@@ -9,11 +9,12 @@ import ./mesh { Face, Mesh }
 import ./point { Point, intersection }
 import ./refusal { Refusal, is_screened_out, passes_screen, screen }
 import ./sheet { Sheet }
+import ./tiling { check_tiling, is_tiling }
 import ./triangle { carry, corresponds }
 
 pub type Warp { mesh: Mesh, source: Sheet, target: Sheet }
-  // No triangle is inverted or flat, on either side.
-  claim @source.is_unfolded(@mesh) and @target.is_unfolded(@mesh)
+  // The triangles tile the frame on both sides, and none is inverted or flat.
+  claim is_tiling(@mesh, @source) and is_tiling(@mesh, @target)
 
 // One of a warp's triangles. Its transform is the affine one that takes each corner to its partner.
 pub data Piece { source: [Point; 3], target: [Point; 3] }
@@ -46,8 +47,10 @@ pub fn Warp.new(frame: Frame, landmarks: [Landmark]) -> Warp fails Refusal {
   if not attempt.folds.is_empty() { fail attempt.blame(landmarks) }
 
   Layout { mesh, source, target, .. } = take attempt
-  source.check_unfolded(mesh)
-  target.check_unfolded(mesh)
+  if not check_tiling(mesh, source) or not check_tiling(mesh, target) {
+    panic("the faces don't tile the frame")
+  }
+
   Warp { mesh, source, target }
 }
 

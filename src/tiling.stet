@@ -1,0 +1,97 @@
+// Checks that a mesh's faces tile a sheet: they fill its outline, with no gap and no overlap.
+//
+// Comparing every two faces would be too slow, so the check only asks that
+// - each face is upright,
+// - each edge has a face on its other side, or else lies along the outline, and
+// - one point, the anchor, is in just one face.
+// A point that crosses an edge leaves one face and enters another, so every point is covered as
+// often as the anchor is.
+
+import ./mesh { Face, Mesh }
+import ./point { Point }
+import ./sheet { Sheet }
+
+// The sheet's points have to be within its outline.
+pub fn check_tiling(mesh: Mesh, sheet: Sheet) -> Bool {
+  claim if result { is_tiling(mesh, sheet) }
+
+  faces = mesh.faces()
+  if not mesh.check_joints(sheet.points.size) or not faces.all(face => sheet.is_upright(face)) {
+    return false
+  }
+
+  prove every face: Face {
+    if mesh.has(face) { sheet.has_upright(face) }
+  } by {
+    sheet.upright_from_any_edge(face)
+    prove mesh.has(face.next()) and mesh.has(face.next().next())
+    prove faces.has(face) or faces.has(face.next()) or faces.has(face.next().next())
+  }
+
+  mesh.rim().all(side => check_on_outline(sheet, side)) and check_anchor(mesh, sheet, faces)
+}
+
+fn check_on_outline(sheet: Sheet, side: Face) -> Bool {
+  claim if result { is_on_outline(sheet, side) }
+
+  // The edge that starts at a corner is known, which saves a search on a frame of many corners.
+  corner_count = sheet.outline.corners.size
+  (first, last) = if side.a < corner_count { (side.a, side.a) } else { (0, corner_count - 1) }
+  for edge in first..=last {
+    if sheet.outline.side(edge, sheet.points[side.a]) == 0
+        and sheet.outline.side(edge, sheet.points[side.b]) == 0
+        and sheet.outline.side(edge, sheet.points[side.c]) > 0 {
+      return true
+    }
+  }
+
+  false
+}
+
+fn check_anchor(mesh: Mesh, sheet: Sheet, faces: [Face]) -> Bool {
+  proved require every face: Face { faces.has(face) == (mesh.has(face) and face.starts_lowest()) }
+  claim if result { has_anchor(mesh, sheet) }
+
+  only = faces.first() else return false
+  anchor = sheet.triangle(only).center()
+  for i, face in faces {
+    invariant every done in faces[..i] { sheet.covers(done, anchor) == (done == only) }
+
+    if sheet.check_covers(face, anchor) != (face == only) { return false }
+  }
+
+  prove is_anchor(mesh, sheet, only, anchor)
+  true
+}
+
+// The claims are written in terms of these definitions, which are never compiled.
+
+pub spec fn is_tiling(mesh: Mesh, sheet: Sheet) -> Bool {
+  mesh.is_joined(sheet.points.size)
+    and sheet.is_unfolded(mesh)
+    and (every side: Face {
+      if mesh.has(side) and mesh.across(side) is none { is_on_outline(sheet, side) }
+    })
+    and has_anchor(mesh, sheet)
+}
+
+// Whether the face's first edge lies along an edge of the outline, with the face on the inner side.
+spec fn is_on_outline(sheet: Sheet, side: Face) -> Bool {
+  sheet.has_vertices(side) and any edge in 0..sheet.outline.corners.size {
+    sheet.outline.depth(edge, sheet.points[side.a]) == 0
+      and sheet.outline.depth(edge, sheet.points[side.b]) == 0
+      and sheet.outline.depth(edge, sheet.points[side.c]) > 0
+  }
+}
+
+spec fn has_anchor(mesh: Mesh, sheet: Sheet) -> Bool {
+  any only: Face {
+    any anchor: Point { is_anchor(mesh, sheet, only, anchor) }
+  }
+}
+
+spec fn is_anchor(mesh: Mesh, sheet: Sheet, only: Face, anchor: Point) -> Bool {
+  mesh.has(only) and only.starts_lowest() and every face: Face {
+    if mesh.has(face) and face.starts_lowest() { sheet.covers(face, anchor) == (face == only) }
+  }
+}
