@@ -1,10 +1,14 @@
 // A convex polygon: the frame as it lies on the source or on the target.
 
-import ./point { Point, area, turn }
+import ./point { Point, area, area_along, turn }
+
+part outline_proofs
 
 // `sense` is 1 if the corners run counterclockwise, and -1 if they run clockwise.
 pub type Outline { pub readonly corners: List<Point>, pub readonly sense: Int }
   where corners.size >= 3 and (sense == 1 or sense == -1)
+  // It's convex: no corner is beyond any edge.
+  claim is_convex(@corners, @sense)
 
 // Returns none unless the corners go once around a convex polygon, and it turns at each of them.
 pub fn Outline.of(corners: [Point]) -> Outline? {
@@ -16,6 +20,8 @@ pub fn Outline.of(corners: [Point]) -> Outline? {
 
   count = corners.size
   for i in 2..count {
+    invariant every done in 2..i { passes_at(corners, sense, done) }
+
     if turn(corners[i - 1], corners[i], corners[(i + 1) % count]) != sense { return none }
 
     // A star also turns the same way at every corner. These tests rule it out: seen from the first
@@ -24,6 +30,7 @@ pub fn Outline.of(corners: [Point]) -> Outline? {
     if turn(first, second, corners[i]) != sense { return none }
   }
 
+  proof passing_is_convex(corners, sense)
   Outline { corners, sense }
 }
 
@@ -50,10 +57,21 @@ pub fn Outline.side(self, edge: Size, p: Point) -> Int {
 pub spec fn Outline.depth(self, edge: Int, p: Point) -> Int {
   require 0 <= edge < @corners.size
 
-  size = area(@corners[edge], @corners[if edge + 1 < @corners.size { edge + 1 } else { 0 }], p)
-  if @sense == 1 { size } else { -size }
+  edge_depth(@corners, @sense, edge, p)
 }
 
 pub spec fn Outline.encloses(self, p: Point) -> Bool {
   every edge in 0..@corners.size { @depth(edge, p) >= 0 }
+}
+
+spec fn is_convex(corners: [Point], sense: Int) -> Bool {
+  every corner in corners {
+    every edge in 0..corners.size { edge_depth(corners, sense, edge, corner) >= 0 }
+  }
+}
+
+spec fn edge_depth(corners: [Point], sense: Int, edge: Int, p: Point) -> Int {
+  require 0 <= edge < corners.size
+
+  area_along(sense, corners[edge], corners[if edge + 1 < corners.size { edge + 1 } else { 0 }], p)
 }

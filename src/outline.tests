@@ -1,7 +1,7 @@
 data Spot { x: Int where 0 <= it <= 4, y: Int where 0 <= it <= 4 }
 
 // By definition, every corner is strictly on the same side of each edge that it isn't an end of.
-fn is_convex(corners: [Point]) -> Bool {
+fn is_strictly_convex(corners: [Point]) -> Bool {
   var turns = Set<Int>()
   for i, corner in corners {
     next = (i + 1) % corners.size
@@ -15,14 +15,14 @@ fn is_convex(corners: [Point]) -> Bool {
 
 test "only convex polygons are accepted" (spots: List<Spot>) {
   corners = spots.first_items(6).map(spot => Point.at(spot.x, spot.y))
-  expect (Outline.of(corners) is not none) == is_convex(corners)
+  expect (Outline.of(corners) is not none) == is_strictly_convex(corners)
 }
 
 test "a pentagon's corners are accepted only in order" {
   pentagon = [Point.at(0, 0), Point.at(4, 0), Point.at(5, 3), Point.at(2, 5), Point.at(-1, 3)]
   order = [each(0..2), each(0..5), each(0..5), each(0..5), each(0..5)]
   corners = order.map(i => pentagon[i])
-  expect (Outline.of(corners) is not none) == is_convex(corners)
+  expect (Outline.of(corners) is not none) == is_strictly_convex(corners)
 }
 
 test "an outline holds its edges and corners, whichever way it runs" {

@@ -94,6 +94,11 @@ pub spec fn area(a: Point, b: Point, c: Point) -> Int {
   a.scale.value() * cross(b, c) + b.scale.value() * cross(c, a) + c.scale.value() * cross(a, b)
 }
 
+// The area, with the sign that makes it positive if a, b and c turn the way that `sense` says.
+pub spec fn area_along(sense: Int, a: Point, b: Point, c: Point) -> Int {
+  if sense == 1 { area(a, b, c) } else { -area(a, b, c) }
+}
+
 spec fn cross(a: Point, b: Point) -> Int {
   a.scaled_x.value() * b.scaled_y.value() - a.scaled_y.value() * b.scaled_x.value()
 }

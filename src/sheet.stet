@@ -2,7 +2,7 @@
 
 import ./mesh { Face, Mesh }
 import ./outline { Outline }
-import ./point { Point, area, turn }
+import ./point { Point, area_along, turn }
 import ./strips { Strips }
 import ./triangle { Triangle }
 
@@ -122,8 +122,7 @@ pub spec fn Sheet.has_corner(self, face: Face, p: Point) -> Bool {
 // Positive on the face's side of its first edge, and 0 in line with that edge.
 pub spec fn Sheet.depth(self, face: Face, p: Point) -> Int {
   if face.a >= @points.size or face.b >= @points.size { return 0 }
-  size = area(@points[face.a], @points[face.b], p)
-  if @outline.sense == 1 { size } else { -size }
+  area_along(@outline.sense, @points[face.a], @points[face.b], p)
 }
 
 pub spec fn Sheet.covers(self, face: Face, p: Point) -> Bool {
