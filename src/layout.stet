@@ -4,7 +4,7 @@ import ./delaunay
 import ./frame { Frame, Landmark }
 import ./mesh { Face, Mesh }
 import ./point { Point }
-import ./refusal { Refusal, indexes_of, lists }
+import ./refusal { Refusal, indexes_of, lists, passes_screen }
 import ./sheet { Sheet }
 import ./unfold { are_folds, unfold }
 
@@ -13,17 +13,37 @@ pub data Layout { mesh: Mesh, source: Sheet, target: Sheet, folds: List<Face> }
 // The landmarks have to have passed `screen`.
 pub fn lay_out(frame: Frame, landmarks: [Landmark]) -> Layout {
   claim result.source.outline == frame.source and result.target.outline == frame.target
+  claim if passes_screen(frame, landmarks) {
+    result.source.is_enclosed() and result.target.is_enclosed()
+  }
+
   claim are_folds(result.folds, result.mesh, result.target)
 
-  // Sorting makes the mesh the same for any order of the landmarks.
-  var vertices = Set.of(landmarks).difference(Set.of(frame.corners())).keys()
-  vertices.sort_with((a, b) => a.source.precedes(b.source))
+  vertices = inner_vertices(frame, landmarks)
   source = Sheet(frame.source, vertices.map(landmark => landmark.source))
   target = Sheet(frame.target, vertices.map(landmark => landmark.target))
+  prove if passes_screen(frame, landmarks) { source.is_enclosed() and target.is_enclosed() } by {
+    prove every pair in vertices {
+      frame.source.encloses(pair.source) and frame.target.encloses(pair.target)
+    }
+
+    prove every p in frame.source.corners { frame.source.encloses(p) }
+    prove every p in frame.target.corners { frame.target.encloses(p) }
+  }
 
   var mesh = delaunay.triangulate(source)
   folds = unfold(edit mesh, source, target)
   Layout { mesh, source, target, folds }
+}
+
+// Returns each landmark once, apart from those that are corners of the frame.
+fn inner_vertices(frame: Frame, landmarks: [Landmark]) -> List<Landmark> {
+  claim every pair in result { landmarks.has(pair) }
+
+  // Sorting makes the mesh the same for any order of the landmarks.
+  var vertices = Set.of(landmarks).difference(Set.of(frame.corners())).keys()
+  vertices.sort_with((a, b) => a.source.precedes(b.source))
+  vertices
 }
 
 // Names the landmarks at the corners of the folded faces.

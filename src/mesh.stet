@@ -13,6 +13,11 @@ pub fn Face.other_sides(self) -> List<Face> { copy @rotations()[1..] }
 // Returns the face from its second edge.
 pub fn Face.next(self) -> Face { Face { a: @b, b: @c, c: @a } }
 
+// Whether two faces are one triangle, seen from any of its edges.
+pub spec fn Face.is_same_as(self, other: Face) -> Bool {
+  self == other or self == other.next() or self == other.next().next()
+}
+
 pub spec fn Face.starts_lowest(self) -> Bool { @a < @b and @a < @c }
 
 pub type Mesh {
@@ -137,4 +142,14 @@ fn Mesh.add(edit self, face: Face) {
     @apexes[(side.a, side.b)] = side.c
     @spokes[side.a] = side.b
   }
+}
+
+// The same as `sides`, for proofs.
+pub spec fn Mesh.all_sides(self) -> List<Face> {
+  opaque
+
+  claim every face: Face { result.has(face) == @has(face) }
+  claim result.all_distinct(face => face)
+
+  @apexes.entry_list().map(entry => Face { a: entry.key.0, b: entry.key.1, c: entry.value })
 }

@@ -10,6 +10,8 @@ import ./triangle { Triangle }
 pub type Sheet { pub readonly outline: Outline, pub readonly points: List<Point>, strips: Strips }
 
 pub fn Sheet.new(take outline: Outline, landmarks: [Point]) -> Sheet {
+  claim result.outline == old outline and result.points == result.outline.corners + landmarks
+
   points = outline.corners + landmarks
   strips = Strips(points, List<Size>.filled_by(points.size, i => i))
   Sheet { outline, points, strips }
@@ -132,4 +134,8 @@ pub spec fn Sheet.covers(self, face: Face, p: Point) -> Bool {
 pub proof fn Sheet.upright_from_any_edge(self, face: Face) {
   claim @has_upright(face.next()) == @has_upright(face)
   claim @has_upright(face.next().next()) == @has_upright(face)
+}
+
+pub spec fn Sheet.is_enclosed(self) -> Bool {
+  every p in @points { @outline.encloses(p) }
 }

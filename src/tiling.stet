@@ -8,12 +8,13 @@
 // often as the anchor is.
 
 import ./mesh { Face, Mesh }
-import ./point { Point }
+import ./point { Point, area_along }
 import ./sheet { Sheet }
 
-// The sheet's points have to be within its outline.
+part tiling_proofs
+
 pub fn check_tiling(mesh: Mesh, sheet: Sheet) -> Bool {
-  claim if result { is_tiling(mesh, sheet) }
+  claim if result and sheet.is_enclosed() { is_tiling(mesh, sheet) }
 
   faces = mesh.faces()
   if not mesh.check_joints(sheet.points.size) or not faces.all(face => sheet.is_upright(face)) {
@@ -64,10 +65,38 @@ fn check_anchor(mesh: Mesh, sheet: Sheet, faces: [Face]) -> Bool {
   true
 }
 
+// There's no gap: some face covers each point within the outline.
+pub proof fn has_no_gap(mesh: Mesh, sheet: Sheet, p: Point) {
+  require is_tiling(mesh, sheet), sheet.outline.encloses(p)
+  claim any face: Face { mesh.has(face) and sheet.covers(face, p) }
+
+  anchor_exists(mesh, sheet)
+  start = mesh.all_sides()[0]
+  q = probe(mesh, sheet, p, start)
+  probe_is_near(mesh, sheet, p, start)
+  is_surrounded_once(mesh, sheet, q)
+  face = mesh.all_sides().first_where(side => surrounds(sheet, side, q)) else return
+  prove mesh.has(face) and sheet.covers(face, p)
+}
+
+// There's no overlap: a point that's strictly inside one face is in no other.
+pub proof fn has_no_overlap(mesh: Mesh, sheet: Sheet, p: Point, face: Face, other: Face) {
+  require is_tiling(mesh, sheet), mesh.has(face), mesh.has(other), sheet.covers(other, p)
+  require sheet.depth(face, p) > 0,
+    sheet.depth(face.next(), p) > 0,
+    sheet.depth(face.next().next(), p) > 0
+  claim other.is_same_as(face)
+
+  covered_is_enclosed(mesh, sheet, other, p)
+  probe_is_near(mesh, sheet, p, other)
+  one_face_surrounds(mesh, sheet, probe(mesh, sheet, p, other), face, other)
+}
+
 // The claims are written in terms of these definitions, which are never compiled.
 
 pub spec fn is_tiling(mesh: Mesh, sheet: Sheet) -> Bool {
   mesh.is_joined(sheet.points.size)
+    and sheet.is_enclosed()
     and sheet.is_unfolded(mesh)
     and (every side: Face {
       if mesh.has(side) and mesh.across(side) is none { is_on_outline(sheet, side) }
@@ -75,13 +104,19 @@ pub spec fn is_tiling(mesh: Mesh, sheet: Sheet) -> Bool {
     and has_anchor(mesh, sheet)
 }
 
-// Whether the face's first edge lies along an edge of the outline, with the face on the inner side.
 spec fn is_on_outline(sheet: Sheet, side: Face) -> Bool {
-  sheet.has_vertices(side) and any edge in 0..sheet.outline.corners.size {
-    sheet.outline.depth(edge, sheet.points[side.a]) == 0
-      and sheet.outline.depth(edge, sheet.points[side.b]) == 0
-      and sheet.outline.depth(edge, sheet.points[side.c]) > 0
-  }
+  any edge in 0..sheet.outline.corners.size { lies_along(sheet, side, edge) }
+}
+
+// Whether the face's first edge lies along this edge of the outline, with the face on the inner
+// side.
+spec fn lies_along(sheet: Sheet, side: Face, edge: Int) -> Bool {
+  require 0 <= edge < sheet.outline.corners.size
+
+  sheet.has_vertices(side)
+    and sheet.outline.depth(edge, sheet.points[side.a]) == 0
+    and sheet.outline.depth(edge, sheet.points[side.b]) == 0
+    and sheet.outline.depth(edge, sheet.points[side.c]) > 0
 }
 
 spec fn has_anchor(mesh: Mesh, sheet: Sheet) -> Bool {
