@@ -139,3 +139,8 @@ pub proof fn Sheet.upright_from_any_edge(self, face: Face) {
 pub spec fn Sheet.is_enclosed(self) -> Bool {
   every p in @points { @outline.encloses(p) }
 }
+
+pub proof fn Sheet.holds_what_it_covers(self, face: Face, p: Point) {
+  require @has_upright(face)
+  claim @shape(face).holds(p) == @covers(face, p)
+}

@@ -92,6 +92,47 @@ pub proof fn has_no_overlap(mesh: Mesh, sheet: Sheet, p: Point, face: Face, othe
   one_face_surrounds(mesh, sheet, probe(mesh, sheet, p, other), face, other)
 }
 
+// The faces that cover a point are joined by the edges that it's on. So a fact about one of them is
+// true of all, if it carries across each such edge.
+pub proof fn spreads_around(
+  mesh: Mesh,
+  sheet: Sheet,
+  p: Point,
+  fact: fn(Face) -> Bool,
+  face: Face,
+  other: Face,
+) {
+  require is_tiling(mesh, sheet),
+    mesh.has(face),
+    fact(face),
+    mesh.has(other),
+    sheet.covers(other, p)
+  require every side: Face {
+    if mesh.has(side) and fact(side) {
+      sheet.covers(side, p)
+        and fact(side.next())
+        and (sheet.depth(side, p) > 0 or fact(mesh.across(side) else side))
+    }
+  }
+
+  claim fact(other)
+
+  covered_is_enclosed(mesh, sheet, other, p)
+  (in_face, in_other) = (probe(mesh, sheet, p, face), probe(mesh, sheet, p, other))
+  probe_is_near(mesh, sheet, p, face)
+  probe_is_near(mesh, sheet, p, other)
+
+  // A step from one probe to the other only crosses edges that p is on.
+  patch = mesh.all_sides().filter(fact)
+  prove every side: Face { patch.has(side) == (mesh.has(side) and fact(side)) }
+  prove patch.has(face)
+  count_is_constant(mesh, sheet, patch, in_face, in_other)
+  prove patch.any(side => surrounds(sheet, side, in_other))
+  found = patch.first_where(side => surrounds(sheet, side, in_other)) else return
+  one_face_surrounds(mesh, sheet, in_other, found, other)
+  prove mesh.has(found.next()) and fact(found.next())
+}
+
 // The claims are written in terms of these definitions, which are never compiled.
 
 pub spec fn is_tiling(mesh: Mesh, sheet: Sheet) -> Bool {

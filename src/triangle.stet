@@ -133,3 +133,44 @@ pub proof fn inside_stays_inside(from: Triangle, p: Point, to: Triangle, q: Poin
   keeps_side(from.rotated(), p, to.rotated(), q)
   keeps_side(from.rotated().rotated(), p, to.rotated().rotated(), q)
 }
+
+// It doesn't matter which corner a triangle starts from.
+pub proof fn from_next_corner(from: Triangle, p: Point, to: Triangle, q: Point) {
+  require corresponds(from, p, to, q)
+  claim corresponds(
+    Triangle { a: from.b, b: from.c, c: from.a },
+    p,
+    Triangle { a: to.b, b: to.c, c: to.a },
+    q,
+  )
+}
+
+// Two triangles that share the edge from a to b carry a point on it to the same place.
+pub proof fn neighbors_agree(
+  from: Triangle,
+  p: Point,
+  to: Triangle,
+  q: Point,
+  from_next: Triangle,
+  to_next: Triangle,
+) {
+  require from_next.a == from.b, from_next.b == from.a, to_next.a == to.b, to_next.b == to.a
+  require from.area() != 0, to.area() != 0, from_next.area() != 0
+  require area(from.a, from.b, p) == 0, corresponds(from, p, to, q)
+  claim corresponds(from_next, p, to_next, q)
+  claim from_next.holds(p) == from.holds(p)
+
+  stays_on_edge(from, p, to, q)
+  edge_fixes_weights(from, from_next, p)
+  edge_fixes_weights(to, to_next, q)
+  weight_carries_over(from, to, from_next.rotated(), to_next.rotated(), p, q)
+  weight_carries_over(from.rotated(), to.rotated(), from_next, to_next, p, q)
+  keeps_side(from, p, from_next.rotated(), p)
+  keeps_side(from.rotated(), p, from_next, p)
+}
+
+// A triangle holds its corner, and carries it to its partner.
+pub proof fn Triangle.corner_corresponds(self, to: Triangle) {
+  claim corresponds(self, @a, to, to.a)
+  claim @holds(@a) == (@area() != 0)
+}

@@ -54,7 +54,7 @@ proof fn mean_has_weight(p: Point, a: Point, b: Point, c: Point, u: Int, v: Int,
 }
 
 // Only one point corresponds to p.
-proof fn image_is_unique(from: Triangle, p: Point, to: Triangle, q: Point, r: Point) {
+pub proof fn image_is_unique(from: Triangle, p: Point, to: Triangle, q: Point, r: Point) {
   require from.area() != 0, to.area() != 0
   require corresponds(from, p, to, q), corresponds(from, p, to, r)
   claim q.coincides(r)
@@ -113,4 +113,89 @@ proof fn keeps_side(from: Triangle, p: Point, to: Triangle, q: Point) {
 
 proof fn sign_of_product(a: Int, b: Int) {
   claim (a * b).sign() == if b > 0 { a.sign() } else if b < 0 { -a.sign() } else { 0 }
+}
+
+proof fn stays_on_edge(from: Triangle, p: Point, to: Triangle, q: Point) {
+  spec (from_c, to_c) = (from.rotated().rotated(), to.rotated().rotated())
+
+  require from.area() != 0, area(from.a, from.b, p) == 0, has_same_weight(from_c, p, to_c, q)
+
+  claim area(to.a, to.b, q) == 0
+
+  prove area(p, from.a, from.b) == 0 and from_c.area() == from.area()
+  cancel(from_c.total(p), to_c.share(q), 0)
+  cancel(to.c.scale.value(), area(q, to.a, to.b), 0)
+}
+
+// The weights of a point on an edge don't depend on the third corner.
+proof fn edge_fixes_weights(t: Triangle, next: Triangle, p: Point) {
+  require next.a == t.b, next.b == t.a, area(t.a, t.b, p) == 0
+  claim has_same_weight(t, p, next.rotated(), p) and has_same_weight(t.rotated(), p, next, p)
+  claim area(p, t.a, t.b) == 0 and area(p, next.a, next.b) == 0
+
+  weight_on_edge(t.a, t.b, t.c, next.c, p)
+}
+
+proof fn weight_on_edge(a: Point, b: Point, c: Point, d: Point, p: Point) {
+  require area(a, b, p) == 0
+  claim has_same_weight(Triangle { a, b, c }, p, Triangle { a, b: d, c: b }, p)
+  claim has_same_weight(Triangle { a: b, b: c, c: a }, p, Triangle { a: b, b: a, c: d }, p)
+
+  prove area(p, b, c) * area(a, d, b)
+    == area(p, d, b) * area(a, b, c) - area(a, b, p) * area(d, b, c)
+  prove area(p, c, a) * area(b, a, d)
+    == area(p, a, d) * area(b, c, a) - area(a, b, p) * area(a, d, c)
+
+  multiply_both_sides(
+    a.scale.value() * p.scale.value(),
+    area(p, b, c) * area(a, d, b),
+    area(p, d, b) * area(a, b, c),
+  )
+  multiply_both_sides(
+    b.scale.value() * p.scale.value(),
+    area(p, c, a) * area(b, a, d),
+    area(p, a, d) * area(b, c, a),
+  )
+}
+
+proof fn weight_carries_over(
+  from: Triangle,
+  to: Triangle,
+  from_next: Triangle,
+  to_next: Triangle,
+  p: Point,
+  q: Point,
+) {
+  require from.area() != 0, to.area() != 0, has_same_weight(from, p, to, q)
+  require has_same_weight(from, p, from_next, p), has_same_weight(to, q, to_next, q)
+  claim has_same_weight(from_next, p, to_next, q)
+
+  sign_of_product(from.area(), p.scale.value())
+  sign_of_product(to.area(), q.scale.value())
+  same_ratio(
+    from_next.share(p),
+    from_next.total(p),
+    from.share(p),
+    from.total(p),
+    to.share(q),
+    to.total(q),
+  )
+  same_ratio(
+    from_next.share(p),
+    from_next.total(p),
+    to.share(q),
+    to.total(q),
+    to_next.share(q),
+    to_next.total(q),
+  )
+}
+
+// If a/b is c/d, and c/d is e/f, then a/b is e/f.
+proof fn same_ratio(a: Int, b: Int, c: Int, d: Int, e: Int, f: Int) {
+  require d != 0, a * d == c * b, c * f == e * d
+  claim a * f == e * b
+
+  multiply_both_sides(f, a * d, c * b)
+  multiply_both_sides(b, c * f, e * d)
+  cancel(d, a * f, e * b)
 }

@@ -4,13 +4,14 @@
 // upright on both sides. Together those make the warp one-to-one.
 
 import ./frame { Frame, Landmark }
+import ./image { is_image }
 import ./layout { Layout, lay_out }
 import ./mesh { Face, Mesh }
 import ./point { Point, intersection }
 import ./refusal { Refusal, is_screened_out, passes_screen, screen }
 import ./sheet { Sheet }
 import ./tiling { check_tiling, is_tiling }
-import ./triangle { carry, corresponds }
+import ./triangle { carry }
 
 pub type Warp { mesh: Mesh, source: Sheet, target: Sheet }
   // The triangles tile the frame on both sides, and none is inverted or flat.
@@ -70,15 +71,6 @@ pub fn Warp.backward(self, point: Point) -> Point fails Outside {
   claim if succeeds { is_image(@mesh, @target, point, @source, result) }
 
   map_point(@mesh, @target, @source, point)
-}
-
-// Whether some face holds p, and q is at the same place in that face on the other side.
-spec fn is_image(mesh: Mesh, from: Sheet, p: Point, to: Sheet, q: Point) -> Bool {
-  any face: Face {
-    from.is_in_face(mesh, face, p)
-      and to.is_in_face(mesh, face, q)
-      and corresponds(from.shape(face), p, to.shape(face), q)
-  }
 }
 
 fn map_point(mesh: Mesh, from: Sheet, to: Sheet, point: Point) -> Point fails Outside {
