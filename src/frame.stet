@@ -68,9 +68,17 @@ pub fn Frame.fitted(corners: [Point], landmarks: [Landmark]) -> Frame fails Fram
 
 // Returns the corners and their partners, counterclockwise around the source.
 pub fn Frame.corners(self) -> List<Landmark> {
+  claim every pair: Landmark { result.has(pair) == @has_corner(pair) }
+
   List.filled_by(@source.corners.size, i => {
     Landmark { source: @source.corners[i], target: @target.corners[i] }
   })
+}
+
+pub spec fn Frame.has_corner(self, pair: Landmark) -> Bool {
+  any i in 0..@source.corners.size {
+    @source.corners[i] == pair.source and @target.corners[i] == pair.target
+  }
 }
 
 // Returns the four corners of the upright rectangle that has these two as opposite corners.

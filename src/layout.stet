@@ -17,6 +17,10 @@ pub fn lay_out(frame: Frame, landmarks: [Landmark]) -> Layout {
     result.source.is_enclosed() and result.target.is_enclosed()
   }
 
+  claim every landmark: Landmark {
+    result.has_vertex(landmark) == (landmarks.has(landmark) or frame.has_corner(landmark))
+  }
+
   claim are_folds(result.folds, result.mesh, result.target)
 
   vertices = inner_vertices(frame, landmarks)
@@ -38,7 +42,9 @@ pub fn lay_out(frame: Frame, landmarks: [Landmark]) -> Layout {
 
 // Returns each landmark once, apart from those that are corners of the frame.
 fn inner_vertices(frame: Frame, landmarks: [Landmark]) -> List<Landmark> {
-  claim every pair in result { landmarks.has(pair) }
+  claim every pair: Landmark {
+    result.has(pair) == (landmarks.has(pair) and not frame.has_corner(pair))
+  }
 
   // Sorting makes the mesh the same for any order of the landmarks.
   var vertices = Set.of(landmarks).difference(Set.of(frame.corners())).keys()
@@ -76,4 +82,10 @@ pub spec fn Layout.is_blamed_by(self, refusal: Refusal, landmarks: [Landmark]) -
 
 spec fn Layout.is_at_fold(self, p: Point) -> Bool {
   any fold in @folds { @source.has_corner(fold, p) }
+}
+
+pub spec fn Layout.has_vertex(self, pair: Landmark) -> Bool {
+  any vertex, p in @source.points {
+    p == pair.source and @target.points.get(vertex) == pair.target
+  }
 }

@@ -34,6 +34,14 @@ pub fn Warp.new(frame: Frame, landmarks: [Landmark]) -> Warp fails Refusal {
     result.source.outline == frame.source and result.target.outline == frame.target
   }
 
+  claim if succeeds {
+    every landmark: Landmark {
+      if landmarks.has(landmark) or frame.has_corner(landmark) {
+        result.pairs(landmark.source, landmark.target)
+      }
+    }
+  }
+
   claim if succeeds { passes_screen(frame, landmarks) }
   claim if fails Refusal(refusal) {
     if passes_screen(frame, landmarks) {
@@ -52,30 +60,73 @@ pub fn Warp.new(frame: Frame, landmarks: [Landmark]) -> Warp fails Refusal {
     panic("the faces don't tile the frame")
   }
 
+  prove every vertex in 0..source.points.size {
+    vertex < target.points.size
+      and is_image(mesh, source, source.points[vertex], target, target.points[vertex])
+  } by {
+    image.vertex_is_carried(mesh, source, target, vertex)
+  }
+
   Warp { mesh, source, target }
+}
+
+// Whether a triangle takes the one point to the other. proved.stet has what follows from that.
+pub spec fn Warp.pairs(self, source: Point, target: Point) -> Bool {
+  is_image(@mesh, @source, source, @target, target)
+}
+
+// Points that are paired are within the frame, and neither has any other partner.
+pub proof fn Warp.is_one_to_one(self, source: Point, target: Point) {
+  require @pairs(source, target)
+  claim @source.outline.encloses(source) and @target.outline.encloses(target)
+  claim every other: Point {
+    if @pairs(source, other) { other.coincides(target) }
+  }
+
+  claim every other: Point {
+    if @pairs(other, target) { other.coincides(source) }
+  }
+
+  image.image_is_mutual(@mesh, @source, source, @target, target)
+  image.starts_inside(@mesh, @source, source, @target, target)
+  image.starts_inside(@mesh, @target, target, @source, source)
+  prove every other: Point {
+    if @pairs(source, other) { other.coincides(target) }
+  } by {
+    image.image_is_unique(@mesh, @source, source, @target, other, target)
+  }
+
+  prove every other: Point {
+    if @pairs(other, target) { other.coincides(source) }
+  } by {
+    image.image_is_mutual(@mesh, @source, other, @target, target)
+    image.image_is_unique(@mesh, @target, target, @source, other, source)
+  }
 }
 
 // Maps a point of the source to the target.
 pub fn Warp.forward(self, point: Point) -> Point fails Outside {
-  claim fails == not @source.outline.holds(point)
+  claim fails == not @source.outline.encloses(point)
   claim if fails Outside(outside) { outside.points == [point] }
-  claim if succeeds { is_image(@mesh, @source, point, @target, result) }
+  claim if succeeds { @pairs(point, result) }
 
   map_point(@mesh, @source, @target, point)
 }
 
 // Maps a point of the target to the source.
 pub fn Warp.backward(self, point: Point) -> Point fails Outside {
-  claim fails == not @target.outline.holds(point)
+  claim fails == not @target.outline.encloses(point)
   claim if fails Outside(outside) { outside.points == [point] }
-  claim if succeeds { is_image(@mesh, @target, point, @source, result) }
+  claim if succeeds { @pairs(result, point) }
 
-  map_point(@mesh, @target, @source, point)
+  origin = map_point(@mesh, @target, @source, point)
+  proof image.image_is_mutual(@mesh, @target, point, @source, origin)
+  origin
 }
 
 fn map_point(mesh: Mesh, from: Sheet, to: Sheet, point: Point) -> Point fails Outside {
   proved require from.is_unfolded(mesh), to.is_unfolded(mesh)
-  claim fails == not from.outline.holds(point)
+  claim fails == not from.outline.encloses(point)
   claim if succeeds { is_image(mesh, from, point, to, result) }
 
   if not from.outline.holds(point) { fail Outside { points: [point] } }
@@ -92,9 +143,9 @@ fn carry_in(face: Face, from: Sheet, to: Sheet, point: Point) -> Point {
 // Maps a polyline of the source to the target, adding a vertex wherever it crosses between
 // triangles. For a closed shape, repeat the first vertex at the end.
 pub fn Warp.forward_line(self, line: [Point]) -> List<Point> fails Outside {
-  claim fails == line.any(point => not @source.outline.holds(point))
+  claim fails == line.any(point => not @source.outline.encloses(point))
   claim if fails Outside(outside) {
-    outside.points == line.filter(point => not @source.outline.holds(point))
+    outside.points == line.filter(point => not @source.outline.encloses(point))
   }
 
   map_line(@mesh, @source, @target, line)
@@ -102,18 +153,18 @@ pub fn Warp.forward_line(self, line: [Point]) -> List<Point> fails Outside {
 
 // Maps a polyline of the target to the source, as `forward_line` does the other way.
 pub fn Warp.backward_line(self, line: [Point]) -> List<Point> fails Outside {
-  claim fails == line.any(point => not @target.outline.holds(point))
+  claim fails == line.any(point => not @target.outline.encloses(point))
   claim if fails Outside(outside) {
-    outside.points == line.filter(point => not @target.outline.holds(point))
+    outside.points == line.filter(point => not @target.outline.encloses(point))
   }
 
   map_line(@mesh, @target, @source, line)
 }
 
 fn map_line(mesh: Mesh, from: Sheet, to: Sheet, line: [Point]) -> List<Point> fails Outside {
-  claim fails == line.any(point => not from.outline.holds(point))
+  claim fails == line.any(point => not from.outline.encloses(point))
   claim if fails Outside(outside) {
-    outside.points == line.filter(point => not from.outline.holds(point))
+    outside.points == line.filter(point => not from.outline.encloses(point))
   }
 
   // The frame is convex, so a line whose vertices are within it never leaves it.
