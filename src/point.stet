@@ -147,10 +147,31 @@ fn offset(p: Point, origin: Point) -> (Integer, Integer, Integer) {
 
 // Returns where the line through a and b meets the line through p and q. They mustn't be parallel.
 pub fn intersection(a: Point, b: Point, p: Point, q: Point) -> Point {
+  claim result.is_mean(p, q, Weights { start: -area(a, b, q), end: area(a, b, p) })
+
   (at_p, at_q) = (scaled_area(a, b, p), scaled_area(a, b, q))
   Point.ratio(
     at_p.mul(q.scaled_x).sub(at_q.mul(p.scaled_x)),
     at_p.mul(q.scaled_y).sub(at_q.mul(p.scaled_y)),
     at_p.mul(q.scale).sub(at_q.mul(p.scale)),
   )
+}
+
+internal spec data Weights { start: Int, end: Int }
+
+// Whether this point is a weighted mean of two others. Each weight is also multiplied by its
+// point's scale.
+internal spec fn Point.is_mean(self, start: Point, end: Point, weights: Weights) -> Bool {
+  @is_ratio(
+    weights.start * start.scaled_x.value() + weights.end * end.scaled_x.value(),
+    weights.start * start.scaled_y.value() + weights.end * end.scaled_y.value(),
+    weights.start * start.scale.value() + weights.end * end.scale.value(),
+  )
+}
+
+// Whether this point is on the straight line from `start` to `end`, or at either end of it.
+internal spec fn Point.is_between(self, start: Point, end: Point) -> Bool {
+  any weights: Weights {
+    weights.start >= 0 and weights.end >= 0 and @is_mean(start, end, weights)
+  }
 }

@@ -66,6 +66,9 @@ pub fn Sheet.walk(self, mesh: Mesh, start: Face, from: Point, to: Point, leave: 
 // Returns the face from the edge by which the line leaves it, or none if the face holds `to`.
 fn Sheet.exit(self, face: Face, from: Point, to: Point) -> Face? {
   claim if result is none and @has_upright(face) { @shape(face).holds(to) }
+  claim if result is some(side) and @has_upright(face) {
+    side.is_same_as(face) and @is_exit(side, from, to)
+  }
 
   proof if @has_vertices(face) { @shape(face).holds_by_edges(to, @outline.sense) }
   match face.rotations().filter(side => @side(side, to) < 0) {
@@ -143,4 +146,13 @@ pub spec fn Sheet.is_enclosed(self) -> Bool {
 pub proof fn Sheet.holds_what_it_covers(self, face: Face, p: Point) {
   require @has_upright(face)
   claim @shape(face).holds(p) == @covers(face, p)
+}
+
+// Whether `to` is beyond the face's first edge, and the line to it doesn't leave by another first.
+pub spec fn Sheet.is_exit(self, face: Face, from: Point, to: Point) -> Bool {
+  @has_vertices(face)
+    and @depth(face, to) < 0
+    and (@depth(face.next(), to) >= 0 or area_along(@outline.sense, from, to, @points[face.b]) >= 0)
+    and (@depth(face.next().next(), to) >= 0
+      or area_along(@outline.sense, from, to, @points[face.a]) <= 0)
 }
