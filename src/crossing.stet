@@ -1,4 +1,4 @@
-// Why a line leaves a face where Sheet.walk says that it does. None of it is compiled.
+// Why a line leaves a face where Sheet.exit says that it does. None of it is compiled.
 
 import ./mesh { Face }
 import ./point { Point, Weights, area, area_along }

@@ -1,11 +1,10 @@
 // What it means for a warp to take one point to another, and why each point has only one image.
-// None of it is compiled.
 
 import ./mesh { Face, Mesh }
 import ./point { Point }
 import ./sheet { Sheet }
 import ./tiling { covered_is_enclosed, is_tiling, spreads_around }
-import ./triangle { corresponds }
+import ./triangle { carry, corresponds }
 
 // Whether some face holds p, and q is at the same place in that face on the other side.
 pub spec fn is_image(mesh: Mesh, from: Sheet, p: Point, to: Sheet, q: Point) -> Bool {
@@ -16,6 +15,37 @@ pub spec fn carries(mesh: Mesh, face: Face, from: Sheet, p: Point, to: Sheet, q:
   from.is_in_face(mesh, face, p)
     and to.is_in_face(mesh, face, q)
     and corresponds(from.shape(face), p, to.shape(face), q)
+}
+
+// Returns the image of a point that the face holds.
+pub fn carry_in(mesh: Mesh, face: Face, from: Sheet, to: Sheet, point: Point) -> Point {
+  claim if from.is_in_face(mesh, face, point) and to.has_upright(face) {
+    carries(mesh, face, from, point, to, result)
+  }
+
+  carried = carry(point, from.triangle(face), to.triangle(face))
+  proof if from.is_in_face(mesh, face, point) and to.has_upright(face) {
+    triangle.inside_stays_inside(from.shape(face), point, to.shape(face), carried)
+  }
+
+  carried
+}
+
+pub proof fn carries_from_any_edge(
+  mesh: Mesh,
+  face: Face,
+  side: Face,
+  from: Sheet,
+  p: Point,
+  to: Sheet,
+  q: Point,
+) {
+  require is_tiling(mesh, from), to.is_unfolded(mesh), side.is_same_as(face)
+  require carries(mesh, face, from, p, to, q)
+  claim carries(mesh, side, from, p, to, q) and from.covers(side, p)
+
+  carries_from_next_edge(mesh, face, from, p, to, q)
+  carries_from_next_edge(mesh, face.next(), from, p, to, q)
 }
 
 pub proof fn image_is_mutual(mesh: Mesh, from: Sheet, p: Point, to: Sheet, q: Point) {
@@ -109,7 +139,7 @@ proof fn carries_from_next_edge(
   triangle.from_next_corner(from.shape(face), p, to.shape(face), q)
 }
 
-proof fn carries_across(
+pub proof fn carries_across(
   mesh: Mesh,
   face: Face,
   neighbor: Face,

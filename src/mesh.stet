@@ -48,6 +48,11 @@ pub fn Mesh.face_at(self, vertex: Size) -> Face {
 // Returns the face on the other side of this one's first edge, or none if that's on the frame.
 pub fn Mesh.across(self, face: Face) -> Face? { @face_on(face.b, face.a) }
 
+// The same as `across`, for the edge by which a line leaves a face.
+pub fn Mesh.enter(self, exit: Face) -> Face {
+  @across(exit) else panic("a point within the outline isn't beyond its edge")
+}
+
 pub fn Mesh.has(self, face: Face) -> Bool { @apexes.get((face.a, face.b)) == face.c }
 
 // Returns each face once, starting from its lowest vertex.

@@ -44,27 +44,25 @@ pub fn Sheet.side(self, face: Face, p: Point) -> Int {
 }
 
 // Follows the straight line from `from`, which `start` has to hold, and returns a face that holds
-// `to`. It calls `leave` with each face that it leaves, whose first edge is the one that's crossed.
-// Every face has to be upright, and `to` has to be within the outline.
+// `to`. Every face has to be upright, and `to` has to be within the outline.
 //
 // A line that meets a vertex goes around it, and crosses several edges at that one point. It can't
 // go all the way around, since it only crosses an edge that `to` is strictly beyond.
-pub fn Sheet.walk(self, mesh: Mesh, start: Face, from: Point, to: Point, leave: fn(Face)) -> Face {
+pub fn Sheet.walk(self, mesh: Mesh, start: Face, from: Point, to: Point) -> Face {
   claim if @is_unfolded(mesh) and mesh.has(start) { @is_in_face(mesh, result, to) }
 
   var face = start
   while @exit(face, from, to) is some(exit) {
     invariant if mesh.has(start) { mesh.has(face) }
 
-    leave(exit)
-    face = mesh.across(exit) else panic("a point within the outline isn't beyond its edge")
+    face = mesh.enter(exit)
   }
 
   face
 }
 
 // Returns the face from the edge by which the line leaves it, or none if the face holds `to`.
-fn Sheet.exit(self, face: Face, from: Point, to: Point) -> Face? {
+pub fn Sheet.exit(self, face: Face, from: Point, to: Point) -> Face? {
   claim if result is none and @has_upright(face) { @shape(face).holds(to) }
   claim if result is some(side) and @has_upright(face) {
     side.is_same_as(face) and @is_exit(side, from, to)
@@ -85,7 +83,7 @@ fn Sheet.exit(self, face: Face, from: Point, to: Point) -> Face? {
 
 // Returns a face that holds p, by walking from a vertex.
 pub fn Sheet.locate_from(self, mesh: Mesh, vertex: Size, p: Point) -> Face {
-  @walk(mesh, mesh.face_at(vertex), @points[vertex], p, _ => {})
+  @walk(mesh, mesh.face_at(vertex), @points[vertex], p)
 }
 
 // Returns a face that holds p, which has to be within the outline.

@@ -22,10 +22,11 @@ test "a walk passes the middle on the same side as its line does" {
   (sheet, mesh) = pinwheel(4 * up)
   (y, expected) = each((1, [(0, 4), (1, 4)]), (3, [(4, 3), (4, 2)]))
   var crossed = List<(Int, Int)>()
-  start = Face { a: 3, b: 0, c: 4 }
-  _ = sheet.walk(mesh, start, Point.at(0, y * up), Point.at(4, y * up), face => {
-    crossed.push((face.a, face.b))
-  })
+  var face = Face { a: 3, b: 0, c: 4 }
+  while sheet.exit(face, Point.at(0, y * up), Point.at(4, y * up)) is some(exit) {
+    crossed.push((exit.a, exit.b))
+    face = mesh.enter(exit)
+  }
 
   expect crossed == expected
 }

@@ -4,14 +4,14 @@
 // upright on both sides. Together those make the warp one-to-one.
 
 import ./frame { Frame, Landmark }
-import ./image { is_image }
+import ./image { carry_in, is_image }
 import ./layout { Layout, lay_out }
 import ./mesh { Face, Mesh }
-import ./point { Point, intersection }
+import ./point { Point }
+import ./polyline { is_traced }
 import ./refusal { Refusal, is_screened_out, passes_screen, screen }
 import ./sheet { Sheet }
 import ./tiling { check_tiling, is_tiling }
-import ./triangle { carry }
 
 pub type Warp { mesh: Mesh, source: Sheet, target: Sheet }
   // The triangles tile the frame on both sides, and none is inverted or flat.
@@ -130,19 +130,13 @@ fn map_point(mesh: Mesh, from: Sheet, to: Sheet, point: Point) -> Point fails Ou
   claim if succeeds { is_image(mesh, from, point, to, result) }
 
   if not from.outline.holds(point) { fail Outside { points: [point] } }
-  face = from.locate(mesh, point)
-  image = carry_in(face, from, to, point)
-  proof triangle.inside_stays_inside(from.shape(face), point, to.shape(face), image)
-  image
-}
-
-fn carry_in(face: Face, from: Sheet, to: Sheet, point: Point) -> Point {
-  carry(point, from.triangle(face), to.triangle(face))
+  carry_in(mesh, from.locate(mesh, point), from, to, point)
 }
 
 // Maps a polyline of the source to the target, adding a vertex wherever it crosses between
 // triangles. For a closed shape, repeat the first vertex at the end.
 pub fn Warp.forward_line(self, line: [Point]) -> List<Point> fails Outside {
+  claim if succeeds { is_traced(@mesh, @source, line, @target, result) }
   claim fails == line.any(point => not @source.outline.encloses(point))
   claim if fails Outside(outside) {
     outside.points == line.filter(point => not @source.outline.encloses(point))
@@ -153,6 +147,7 @@ pub fn Warp.forward_line(self, line: [Point]) -> List<Point> fails Outside {
 
 // Maps a polyline of the target to the source, as `forward_line` does the other way.
 pub fn Warp.backward_line(self, line: [Point]) -> List<Point> fails Outside {
+  claim if succeeds { is_traced(@mesh, @target, line, @source, result) }
   claim fails == line.any(point => not @target.outline.encloses(point))
   claim if fails Outside(outside) {
     outside.points == line.filter(point => not @target.outline.encloses(point))
@@ -162,6 +157,8 @@ pub fn Warp.backward_line(self, line: [Point]) -> List<Point> fails Outside {
 }
 
 fn map_line(mesh: Mesh, from: Sheet, to: Sheet, line: [Point]) -> List<Point> fails Outside {
+  proved require is_tiling(mesh, from), to.is_unfolded(mesh)
+  claim if succeeds { is_traced(mesh, from, line, to, result) }
   claim fails == line.any(point => not from.outline.encloses(point))
   claim if fails Outside(outside) {
     outside.points == line.filter(point => not from.outline.encloses(point))
@@ -171,23 +168,7 @@ fn map_line(mesh: Mesh, from: Sheet, to: Sheet, line: [Point]) -> List<Point> fa
   outside = line.filter(point => not from.outline.holds(point))
   if not outside.is_empty() { fail Outside { points: outside } }
 
-  first = line.first() else return []
-  var face = from.locate(mesh, first)
-  var image: List<Point> = [carry_in(face, from, to, first)]
-  for i in 1..line.size {
-    (start, end) = (line[i - 1], line[i])
-    face = from.walk(mesh, face, start, end, exit => {
-      crossing = intersection(from.points[exit.a], from.points[exit.b], start, end)
-      bend = carry_in(exit, from, to, crossing)
-
-      // A line crosses several edges at once at a landmark, and may cross one at its own start.
-      if bend != image[image.size - 1] { image.push(bend) }
-    })
-
-    image.push(carry_in(face, from, to, end))
-  }
-
-  image
+  polyline.carry_line(mesh, from, to, line)
 }
 
 // Returns the triangles, each counterclockwise on the source.

@@ -1,0 +1,197 @@
+// Carries a polyline from one sheet to the other, with a vertex wherever it crosses between faces.
+
+import ./crossing
+import ./image { carries, carry_in, is_image }
+import ./mesh { Face, Mesh }
+import ./point { Point, intersection }
+import ./sheet { Sheet }
+import ./tiling { is_tiling }
+
+// The line has to be within the outline.
+pub fn carry_line(mesh: Mesh, from: Sheet, to: Sheet, line: [Point]) -> List<Point> {
+  proved require is_tiling(mesh, from), to.is_unfolded(mesh)
+  claim is_traced(mesh, from, line, to, result)
+
+  first = line.first() else return []
+  var face = from.locate(mesh, first)
+  var vertices: List<Point> = [carry_in(mesh, face, from, to, first)]
+  for i in 1..line.size {
+    invariant is_traced(mesh, from, line[..i], to, vertices)
+    invariant vertices.last() is some(last) and carries(mesh, face, from, line[i - 1], to, last)
+
+    spec done = vertices.size
+    face = carry_segment(mesh, from, to, face, line[i - 1], line[i], edit vertices)
+    proof trace_grows(mesh, from, line[..i + 1], to, vertices, done)
+  }
+
+  vertices
+}
+
+// Adds the images of a segment's crossings and of its end, and returns a face that holds that end.
+// `first` holds its start, whose image is the last of the vertices.
+fn carry_segment(
+  mesh: Mesh,
+  from: Sheet,
+  to: Sheet,
+  first: Face,
+  start: Point,
+  end: Point,
+  edit vertices: List<Point>,
+) -> Face {
+  spec done = old vertices.size
+
+  proved require is_tiling(mesh, from), to.is_unfolded(mesh)
+  proved require vertices.last() is some(last) and carries(mesh, first, from, start, to, last)
+
+  claim (old vertices).is_prefix_of(vertices) and vertices.size > done
+  claim carries(mesh, result, from, end, to, vertices[vertices.size - 1])
+  claim every i in done..vertices.size {
+    is_straight(mesh, from, start, end, to, vertices[i - 1], vertices[i])
+  }
+
+  // `at` is the point of the segment that has been reached.
+  spec var at = start
+  proof crossing.ends_are_between(start, end)
+  var face = first
+  while from.exit(face, start, end) is some(exit) {
+    invariant (old vertices).is_prefix_of(vertices)
+    invariant at.is_between(start, end)
+      and carries(mesh, face, from, at, to, vertices[vertices.size - 1])
+    invariant every i in done..vertices.size {
+      is_straight(mesh, from, start, end, to, vertices[i - 1], vertices[i])
+    }
+
+    meeting = intersection(from.points[exit.a], from.points[exit.b], start, end)
+    bend = carry_in(mesh, exit, from, to, meeting)
+    next = mesh.enter(exit)
+
+    spec previous = vertices[vertices.size - 1]
+    proof image.carries_from_any_edge(mesh, face, exit, from, at, to, previous)
+    proof crossing.crosses_at_exit(from, exit, start, end, at, meeting)
+    proof from.holds_what_it_covers(exit, meeting)
+    proof straight_in_face(mesh, exit, from, start, end, to, at, previous, meeting, bend)
+    proof image.carries_across(mesh, exit, next, from, meeting, to, bend)
+    spec at = meeting
+
+    // A line crosses several edges at once at a landmark, and may cross one at its own start.
+    if bend != vertices[vertices.size - 1] { vertices.push(bend) }
+    face = next
+  }
+
+  last = carry_in(mesh, face, from, to, end)
+  proof straight_in_face(
+    mesh,
+    face,
+    from,
+    start,
+    end,
+    to,
+    at,
+    vertices[vertices.size - 1],
+    end,
+    last,
+  )
+  vertices.push(last)
+  face
+}
+
+// Whether `vertices` is the true image of a polyline. It has the images of the line's own vertices,
+// in order, and between each two of them it follows the segment that they're the ends of.
+pub spec fn is_traced(
+  mesh: Mesh,
+  from: Sheet,
+  line: [Point],
+  to: Sheet,
+  vertices: [Point],
+) -> Bool {
+  decreases line.size
+
+  if line.is_empty() or vertices.is_empty() { return line.is_empty() and vertices.is_empty() }
+  end = line[line.size - 1]
+  if not is_image(mesh, from, end, to, vertices[vertices.size - 1]) { return false }
+  if line.size == 1 { return vertices.size == 1 }
+  any done in 1..vertices.size {
+    is_traced(mesh, from, line[..line.size - 1], to, vertices[..done])
+      and every i in done..vertices.size {
+        is_straight(mesh, from, line[line.size - 2], end, to, vertices[i - 1], vertices[i])
+      }
+  }
+}
+
+// Whether q and r are the images of two points of a segment that are in one face. That face's
+// transform is affine, so the part of the segment between them doesn't bend.
+spec fn is_straight(
+  mesh: Mesh,
+  from: Sheet,
+  start: Point,
+  end: Point,
+  to: Sheet,
+  q: Point,
+  r: Point,
+) -> Bool {
+  opaque
+  any face: Face {
+    carries_to(mesh, face, from, start, end, to, q)
+      and carries_to(mesh, face, from, start, end, to, r)
+  }
+}
+
+spec fn carries_to(
+  mesh: Mesh,
+  face: Face,
+  from: Sheet,
+  start: Point,
+  end: Point,
+  to: Sheet,
+  q: Point,
+) -> Bool {
+  any p: Point {
+    p.is_between(start, end) and carries(mesh, face, from, p, to, q)
+  }
+}
+
+proof fn straight_in_face(
+  mesh: Mesh,
+  face: Face,
+  from: Sheet,
+  start: Point,
+  end: Point,
+  to: Sheet,
+  p: Point,
+  q: Point,
+  next_p: Point,
+  next_q: Point,
+) {
+  require p.is_between(start, end), carries(mesh, face, from, p, to, q)
+  require next_p.is_between(start, end), carries(mesh, face, from, next_p, to, next_q)
+  claim is_straight(mesh, from, start, end, to, q, next_q)
+
+  prove carries_to(mesh, face, from, start, end, to, q)
+    and carries_to(mesh, face, from, start, end, to, next_q)
+}
+
+proof fn trace_grows(
+  mesh: Mesh,
+  from: Sheet,
+  line: [Point],
+  to: Sheet,
+  vertices: [Point],
+  done: Int,
+) {
+  require line.size >= 2, 1 <= done < vertices.size
+  require is_traced(mesh, from, line[..line.size - 1], to, vertices[..done])
+  require is_image(mesh, from, line[line.size - 1], to, vertices[vertices.size - 1])
+  require every i in done..vertices.size {
+    is_straight(
+      mesh,
+      from,
+      line[line.size - 2],
+      line[line.size - 1],
+      to,
+      vertices[i - 1],
+      vertices[i],
+    )
+  }
+
+  claim is_traced(mesh, from, line, to, vertices)
+}
