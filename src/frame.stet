@@ -28,6 +28,10 @@ pub FrameError is Shown {
 // targets may run the other way from the sources, as they do when y points down in a scan and up in
 // a map.
 pub fn Frame.new(corners: [Landmark]) -> Frame fails FrameError {
+  claim if succeeds {
+    every pair: Landmark { result.has_corner(pair) == corners.has(pair) }
+  }
+
   given = Outline.of(corners.map(corner => corner.source)) else fail :source_not_convex
 
   // The corners are kept counterclockwise from the leftmost, so that a warp doesn't depend on how
@@ -37,16 +41,30 @@ pub fn Frame.new(corners: [Landmark]) -> Frame fails FrameError {
     if corner.source.precedes(corners[first].source) { first = i }
   }
 
-  count = corners.size
-  ordered = List.filled_by(count, i => corners[(first + i * given.sense).floor_mod(count)])
+  ordered = listed_from(corners, first, given.sense)
   source = Outline.of(ordered.map(corner => corner.source)) else panic("it's the same polygon")
   if source.sense != 1 { panic("the corners were put in counterclockwise order") }
   target = Outline.of(ordered.map(corner => corner.target)) else fail :target_not_convex
   Frame { source, target }
 }
 
+// Goes once around the corners, forward if `step` is 1 and backward if it's -1.
+fn listed_from(corners: [Landmark], first: Size, step: Int) -> List<Landmark> {
+  require first < corners.size, step == 1 or step == -1
+  claim every pair: Landmark { result.has(pair) == corners.has(pair) }
+
+  rotated = corners[first..] + corners[..first]
+  if step == 1 { rotated } else { rotated[..1] + rotated[1..].reversed() }
+}
+
 // Makes a frame that stays where it is, for a source and a target in the same coordinates.
 pub fn Frame.pinned(corners: [Point]) -> Frame fails FrameError {
+  claim if succeeds {
+    every pair: Landmark {
+      result.has_corner(pair) == (corners.has(pair.source) and pair.target == pair.source)
+    }
+  }
+
   Frame(corners.map(corner => Landmark { source: corner, target: corner }))
 }
 

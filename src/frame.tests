@@ -14,6 +14,15 @@ test "corners may be listed from any one, in either direction" {
   expect Frame(rotated).corners() == corners and Frame(rotated.reversed()).corners() == corners
 }
 
+test "so may those of a frame with three, five or more" {
+  count = each(3, 5, 8)
+  corners =
+    List.filled_by(count, i => Landmark { source: Point.at(i, i * i), target: Point.at(i * i, i) })
+  start = each(0..count)
+  rotated = corners[start..] + corners[..start]
+  expect Frame(rotated).corners() == corners and Frame(rotated.reversed()).corners() == corners
+}
+
 test "a frame has to be convex on both sides" {
   dart = [Point.at(0, 0), Point.at(4, 0), Point.at(1, 1), Point.at(0, 4)]
   bow_tie = [Point.at(0, 0), Point.at(4, 4), Point.at(4, 0), Point.at(0, 4)]
