@@ -63,3 +63,21 @@ test "some folds that no one flip helps are cured by a chain" {
 
   expect cured > 0
 }
+
+test "a lone fold that one flip cures costs only that flip" {
+  var tried = 0
+  for seed in 0..200 {
+    (source, target) = shaken(seed, 5)
+    start = delaunay.triangulate(source)
+    if find_folds(start, target).size != 1 or not can_one_flip_help(start, source, target) {
+      continue
+    }
+
+    var mesh = copy start
+    expect unfold(edit mesh, source, target).is_empty()
+    expect mesh.faces().count(face => not start.has(face)) == 2
+    tried += 1
+  }
+
+  expect tried >= 10
+}
