@@ -52,6 +52,15 @@ test "no fold remains that one flip would cure" (seed: Int, count: Count) {
   }
 }
 
+// In these, a late chain of flips opens up a single flip for a fold that had already been tried.
+test "the search goes on for as long as it makes progress" {
+  (seed, count) = each((257, 8), (291, 12))
+  (source, target) = shaken(seed, count)
+  var mesh = delaunay.triangulate(source)
+  _ = unfold(edit mesh, source, target)
+  expect not can_one_flip_help(mesh, source, target)
+}
+
 test "some folds that no one flip helps are cured by a chain" {
   var cured = 0
   for seed in 0..200 {
