@@ -42,7 +42,6 @@ pub proof fn crosses_at_exit(
     leaves_between_corners(sense, a, b, c, start, end, known)
   }
 
-  prove crossing.is_mean(start, end, weights)
   side_of_mean(sense, a, b, start, end, weights, crossing)
   side_of_mean(sense, b, c, start, end, weights, crossing)
   side_of_mean(sense, c, a, start, end, weights, crossing)
@@ -74,8 +73,6 @@ proof fn side_of_mean(
 
   scale = weights.start * start.scale.value() + weights.end * end.scale.value()
   depth = weights.start * area(a, b, start) + weights.end * area(a, b, end)
-  sign_of_product(weights.start, start.scale.value())
-  sign_of_product(weights.end, end.scale.value())
   prove area(a, b, p) * scale == depth * p.scale.value()
   sign_of_product(area(a, b, p), scale)
   sign_of_product(depth, p.scale.value())
@@ -112,8 +109,6 @@ proof fn leaves_between_corners(
     == area_along(sense, a, b, c) * area_along(sense, start, end, b)
   prove mean_depth(sense, c, a, start, end, weights)
     == -(area_along(sense, a, b, c) * area_along(sense, start, end, a))
-  sign_of_product(area_along(sense, a, b, c), area_along(sense, start, end, b))
-  sign_of_product(area_along(sense, a, b, c), area_along(sense, start, end, a))
 
   // If it isn't, the line stays on that edge's inner side from the known point on.
   stays_inside(known, weights, area_along(sense, b, c, start), area_along(sense, b, c, end))
@@ -126,12 +121,6 @@ proof fn stays_inside(known: Weights, later: Weights, at_start: Int, at_end: Int
   require known.start * at_start + known.end * at_end >= 0
   claim later.end >= 0
   claim if at_end >= 0 { later.start * at_start + later.end * at_end >= 0 }
-
-  sign_of_product(known.start, later.end)
-  sign_of_product(known.end, later.start)
-  sign_of_product(known.start * later.end - known.end * later.start, at_end)
-  sign_of_product(known.start * at_start + known.end * at_end, later.start)
-  sign_of_product(later.start * at_start + later.end * at_end, known.start)
 }
 
 pub proof fn ends_are_between(start: Point, end: Point) {

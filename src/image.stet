@@ -51,10 +51,6 @@ pub proof fn carries_from_any_edge(
 pub proof fn image_is_mutual(mesh: Mesh, from: Sheet, p: Point, to: Sheet, q: Point) {
   require is_image(mesh, from, p, to, q)
   claim is_image(mesh, to, q, from, p)
-
-  prove every face: Face {
-    if carries(mesh, face, from, p, to, q) { carries(mesh, face, to, q, from, p) }
-  }
 }
 
 // Only a point that's within the outline has an image.
@@ -130,8 +126,6 @@ proof fn carries_from_next_edge(
   require carries(mesh, face, from, p, to, q)
   claim from.covers(face, p) and carries(mesh, face.next(), from, p, to, q)
 
-  from.upright_from_any_edge(face)
-  to.upright_from_any_edge(face)
   from.holds_what_it_covers(face, p)
   from.holds_what_it_covers(face.next(), p)
   to.holds_what_it_covers(face, q)
@@ -170,14 +164,12 @@ pub proof fn vertex_is_carried(mesh: Mesh, from: Sheet, to: Sheet, vertex: Size)
   require is_tiling(mesh, from), to.is_unfolded(mesh), vertex < from.points.size
   claim vertex < to.points.size and is_image(mesh, from, from.points[vertex], to, to.points[vertex])
 
-  prove mesh.uses_vertex(vertex)
   prove every face: Face {
     if mesh.has(face) and face.a == vertex {
       vertex < to.points.size
         and carries(mesh, face, from, from.points[vertex], to, to.points[vertex])
     }
   } by {
-    prove from.has_upright(face) and to.has_upright(face)
     from.shape(face).corner_corresponds(to.shape(face))
     to.shape(face).corner_corresponds(from.shape(face))
   }

@@ -30,9 +30,6 @@ pub fn lay_out(frame: Frame, landmarks: [Landmark]) -> Layout {
     prove every pair in vertices {
       frame.source.encloses(pair.source) and frame.target.encloses(pair.target)
     }
-
-    prove every p in frame.source.corners { frame.source.encloses(p) }
-    prove every p in frame.target.corners { frame.target.encloses(p) }
   }
 
   var mesh = delaunay.triangulate(source)

@@ -85,8 +85,6 @@ pub fn Mesh.check_joints(self, vertex_count: Size) -> Bool {
 
   if not @sides().all(side => side.a != side.b and @has(side.next())) { return false }
   for vertex in 0..vertex_count {
-    invariant every done in 0..vertex { @uses_vertex(done) }
-
     neighbor = @spokes.get(vertex) else return false
     face = @face_on(vertex, neighbor) else return false
     prove @has(face) and face.a == vertex

@@ -36,10 +36,8 @@ proof fn corner_is_inside(corners: [Point], sense: Int, edge: Int, k: Int) {
     in_order(corners, sense, edge, edge + 1, k)
   } else if k < edge and edge + 1 < corners.size {
     in_order(corners, sense, k, edge, edge + 1)
-    rotate(corners, sense, k, edge, edge + 1)
   } else if 0 < k < edge {
     in_order(corners, sense, 0, k, edge)
-    rotate(corners, sense, 0, k, edge)
   }
 }
 
@@ -54,25 +52,16 @@ proof fn in_order(corners: [Point], sense: Int, i: Int, j: Int, k: Int) {
   if i == 0 { return }
 
   seen_in_order(corners, sense, i, j)
-  rotate(corners, sense, 0, i, j)
-  rotate(corners, sense, 0, j, k)
-  rotate(corners, sense, i, j, k)
   if j + 1 < k {
     in_order(corners, sense, j, k - 1, k)
     in_order(corners, sense, i, j, k - 1)
     seen_in_order(corners, sense, j, k - 1)
-    rotate(corners, sense, i, j, k - 1)
-    rotate(corners, sense, 0, j, k - 1)
     four_rays(corners, sense, j, k - 1, k, 0, i)
   } else if i + 1 < j {
-    prove passes_at(corners, sense, j)
     in_order(corners, sense, i, j - 1, j)
-    rotate(corners, sense, i, j - 1, j)
     rotate(corners, sense, 0, j - 1, j)
     rotate(corners, sense, j - 1, j, k)
     four_rays(corners, sense, j, k, 0, i, j - 1)
-  } else {
-    prove passes_at(corners, sense, j)
   }
 }
 
@@ -83,10 +72,7 @@ proof fn seen_in_order(corners: [Point], sense: Int, i: Int, j: Int) {
   decreases j
   claim turns(corners, sense, 0, i, j)
 
-  prove passes_at(corners, sense, j)
-
   if 1 < i < j - 1 {
-    prove passes_at(corners, sense, i) and passes_at(corners, sense, j - 1)
     seen_in_order(corners, sense, i, j - 1)
     four_rays(corners, sense, 0, 1, i, j - 1, j)
   }

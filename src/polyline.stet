@@ -16,7 +16,10 @@ pub fn carry_line(mesh: Mesh, from: Sheet, to: Sheet, line: [Point]) -> List<Poi
   var face = from.locate(mesh, first)
   var vertices: List<Point> = [carry_in(mesh, face, from, to, first)]
   for i in 1..line.size {
+    // The line has been traced as far as the start of this segment.
     invariant is_traced(mesh, from, line[..i], to, vertices)
+
+    // The face holds that start, so the walk can go on from there.
     invariant vertices.last() is some(last) and carries(mesh, face, from, line[i - 1], to, last)
 
     spec done = vertices.size
@@ -54,12 +57,8 @@ fn carry_segment(
   proof crossing.ends_are_between(start, end)
   var face = first
   while from.exit(face, start, end) is some(exit) {
-    invariant (old vertices).is_prefix_of(vertices)
     invariant at.is_between(start, end)
       and carries(mesh, face, from, at, to, vertices[vertices.size - 1])
-    invariant every i in done..vertices.size {
-      is_straight(mesh, from, start, end, to, vertices[i - 1], vertices[i])
-    }
 
     meeting = intersection(from.points[exit.a], from.points[exit.b], start, end)
     bend = carry_in(mesh, exit, from, to, meeting)
@@ -165,9 +164,6 @@ proof fn straight_in_face(
   require p.is_between(start, end), carries(mesh, face, from, p, to, q)
   require next_p.is_between(start, end), carries(mesh, face, from, next_p, to, next_q)
   claim is_straight(mesh, from, start, end, to, q, next_q)
-
-  prove carries_to(mesh, face, from, start, end, to, q)
-    and carries_to(mesh, face, from, start, end, to, next_q)
 }
 
 proof fn trace_grows(

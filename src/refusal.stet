@@ -82,12 +82,7 @@ fn count_each(points: [Point]) -> Map<Point, Int> {
   claim every p: Point { (result.get(p) else 0) == points.count_of(p) }
 
   var counts = Map<Point, Int>()
-  for i, point in points {
-    invariant every p: Point { (counts.get(p) else 0) == points[..i].count_of(p) }
-
-    counts.increment(point)
-  }
-
+  for point in points { counts.increment(point) }
   counts
 }
 

@@ -25,8 +25,6 @@ pub fn check_tiling(mesh: Mesh, sheet: Sheet) -> Bool {
     if mesh.has(face) { sheet.has_upright(face) }
   } by {
     sheet.upright_from_any_edge(face)
-    prove mesh.has(face.next()) and mesh.has(face.next().next())
-    prove faces.has(face) or faces.has(face.next()) or faces.has(face.next().next())
   }
 
   mesh.rim().all(side => check_on_outline(sheet, side)) and check_anchor(mesh, sheet, faces)
@@ -130,7 +128,6 @@ pub proof fn spreads_around(
   prove patch.any(side => surrounds(sheet, side, in_other))
   found = patch.first_where(side => surrounds(sheet, side, in_other)) else return
   one_face_surrounds(mesh, sheet, in_other, found, other)
-  prove mesh.has(found.next()) and fact(found.next())
 }
 
 // The claims are written in terms of these definitions, which are never compiled.

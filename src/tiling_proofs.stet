@@ -73,8 +73,6 @@ proof fn nudge_is_small(mesh: Mesh, sheet: Sheet, q: Vector, toward: Size, side:
     }
 
   weight = 1 + farthest(sheet, mesh.all_sides(), vertex(sheet, toward))
-  prove mesh.all_sides().has(side)
-  sign_of_product(weight, q.scale)
   nudge_keeps_side(vertex(sheet, side.a), vertex(sheet, side.b), q, vertex(sheet, toward), weight)
 }
 
@@ -169,7 +167,6 @@ proof fn probe_is_within_rim(mesh: Mesh, sheet: Sheet, p: Point, face: Face, sid
   claim depth(sheet, side, probe(mesh, sheet, p, face)) > 0
 
   probe_side(mesh, sheet, p, face, side)
-  rim_faces_inward(sheet, side, p)
   rim_faces_inward(sheet, side, sheet.points[face.a])
   rim_faces_inward(sheet, side, sheet.points[face.b])
   rim_faces_inward(sheet, side, sheet.points[face.c])
@@ -195,10 +192,7 @@ pub proof fn covered_is_enclosed(mesh: Mesh, sheet: Sheet, face: Face, p: Point)
   require is_tiling(mesh, sheet), mesh.has(face), sheet.covers(face, p)
   claim sheet.outline.encloses(p)
 
-  prove sheet.has_upright(face)
-
   (a, b, c) = (sheet.points[face.a], sheet.points[face.b], sheet.points[face.c])
-  prove sheet.outline.encloses(a) and sheet.outline.encloses(b) and sheet.outline.encloses(c)
   prove every edge in 0..sheet.outline.corners.size { sheet.outline.depth(edge, p) >= 0 } by {
     depth_in_outline(sheet, face, p, edge)
     sign_of_product(sheet.depth(face, c), sheet.outline.depth(edge, p))
@@ -292,7 +286,6 @@ proof fn counts_differ_by_crossings(mesh: Mesh, sheet: Sheet, sides: [Face], p: 
 
   last = sides.last() else return
   counts_differ_by_crossings(mesh, sheet, sides[..sides.size - 1], p, q)
-  prove mesh.has(last) and mesh.has(last.next()) and mesh.has(last.next().next())
   face_crossings(sheet, last, p, q)
 }
 
@@ -318,11 +311,9 @@ proof fn crossings_cancel(mesh: Mesh, sheet: Sheet, patch: [Face], p: Vector, q:
   require is_probe(mesh, sheet, p), is_probe(mesh, sheet, q), is_patch(mesh, sheet, patch, p, q)
   claim patch.sum(side => crossed(sheet, side, p, q)) == 0
 
+  // Swapping each side for its mate only reorders the sum, but also negates it.
   prove every side in patch {
     crossed(sheet, mate(mesh, patch, side), p, q) == -crossed(sheet, side, p, q)
-  } by {
-    det_symmetries(vertex(sheet, side.a), vertex(sheet, side.b), p)
-    det_symmetries(vertex(sheet, side.a), vertex(sheet, side.b), q)
   }
 
   sum_reordered(
@@ -364,7 +355,6 @@ proof fn sum_of_same_items(items: [Face], others: [Face], f: fn(Face) -> Int) {
 
   last = items.last() else return
   at = others.find(last) else return
-  sum_without(others, at, f)
   sum_of_same_items(items[..items.size - 1], others.without(at), f)
 }
 
@@ -407,10 +397,8 @@ proof fn anchor_is_surrounded_once(mesh: Mesh, sheet: Sheet, only: Face, anchor:
     prove sheet.covers(side, anchor)
       and sheet.covers(side.next(), anchor)
       and sheet.covers(side.next().next(), anchor)
-    prove side.starts_lowest() or side.next().starts_lowest() or side.next().next().starts_lowest()
   }
 
-  prove around.has(only)
   pigeonhole(around, side => side, [only, only.next(), only.next().next()])
 }
 
@@ -427,6 +415,8 @@ proof fn one_face_surrounds(mesh: Mesh, sheet: Sheet, q: Vector, face: Face, oth
       and around.has(face.next())
       and around.has(face.next().next())
       and around.has(other)
+
+    // That makes four, and there are at most three.
     pigeonhole([face, face.next(), face.next().next(), other], side => side, around)
   }
 }

@@ -145,17 +145,6 @@ proof fn weight_on_edge(a: Point, b: Point, c: Point, d: Point, p: Point) {
     == area(p, d, b) * area(a, b, c) - area(a, b, p) * area(d, b, c)
   prove area(p, c, a) * area(b, a, d)
     == area(p, a, d) * area(b, c, a) - area(a, b, p) * area(a, d, c)
-
-  multiply_both_sides(
-    a.scale.value() * p.scale.value(),
-    area(p, b, c) * area(a, d, b),
-    area(p, d, b) * area(a, b, c),
-  )
-  multiply_both_sides(
-    b.scale.value() * p.scale.value(),
-    area(p, c, a) * area(b, a, d),
-    area(p, a, d) * area(b, c, a),
-  )
 }
 
 proof fn weight_carries_over(
@@ -194,8 +183,4 @@ proof fn weight_carries_over(
 proof fn same_ratio(a: Int, b: Int, c: Int, d: Int, e: Int, f: Int) {
   require d != 0, a * d == c * b, c * f == e * d
   claim a * f == e * b
-
-  multiply_both_sides(f, a * d, c * b)
-  multiply_both_sides(b, c * f, e * d)
-  cancel(d, a * f, e * b)
 }

@@ -18,8 +18,6 @@ pub fn unfold(edit mesh: Mesh, source: Sheet, target: Sheet) -> List<Face> {
   // Short chains go first, so that the mesh stays as close to Delaunay as it can.
   var length = 1
   while length <= longest_chain and not folds.is_empty() {
-    invariant are_folds(folds, mesh, target)
-
     for fold in folds {
       if not mesh.has(fold) { continue }
       for side in sides_near(mesh, fold) {

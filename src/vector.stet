@@ -52,15 +52,6 @@ pub proof fn nudge_keeps_side(a: Vector, b: Vector, p: Vector, toward: Vector, w
   require weight > det(a, b, toward).abs()
   claim det(a, b, p.nudged(toward, weight)).sign()
     == if det(a, b, p) != 0 { det(a, b, p).sign() } else { det(a, b, toward).sign() }
-
-  prove det(a, b, p.nudged(toward, weight)) == weight * det(a, b, p) + det(a, b, toward)
-
-  outweighs(weight, det(a, b, p), det(a, b, toward))
-}
-
-proof fn outweighs(weight: Int, n: Int, small: Int) {
-  require weight > small.abs()
-  claim (weight * n + small).sign() == if n != 0 { n.sign() } else { small.sign() }
 }
 
 // Whether p is strictly inside a counterclockwise triangle.
@@ -84,8 +75,10 @@ pub proof fn crossings_add_up(a: Vector, b: Vector, c: Vector, p: Vector, q: Vec
   claim Int(is_within(a, b, c, q)) - Int(is_within(a, b, c, p))
     == crossing(a, b, p, q) + crossing(b, c, p, q) + crossing(c, a, p, q)
 
-  det_symmetries(p, q, a)
+  // p is on the step's line, so the corners' distances from that line cancel under its weights.
   cramer(a, b, c, p, p, q)
+
+  // The same goes for q.
   cramer(a, b, c, q, p, q)
   terms_cancel(det(b, c, p), det(c, a, p), det(a, b, p), det(p, q, a), det(p, q, b), det(p, q, c))
   terms_cancel(det(b, c, q), det(c, a, q), det(a, b, q), det(p, q, a), det(p, q, b), det(p, q, c))
@@ -101,10 +94,6 @@ proof fn terms_cancel(u: Int, v: Int, w: Int, x: Int, y: Int, z: Int) {
   require u * x + v * y + w * z == 0
   claim (agree(u, x) or agree(v, y) or agree(w, z))
     == (agree(u, -x) or agree(v, -y) or agree(w, -z))
-
-  sign_of_product(u, x)
-  sign_of_product(v, y)
-  sign_of_product(w, z)
 }
 
 spec fn agree(m: Int, n: Int) -> Bool { (m > 0 and n > 0) or (m < 0 and n < 0) }
@@ -119,11 +108,6 @@ proof fn not_beyond_all(a: Vector, b: Vector, c: Vector, p: Vector) {
 
   prove det(a, b, c) * p.scale
     == det(b, c, p) * a.scale + det(c, a, p) * b.scale + det(a, b, p) * c.scale
-
-  sign_of_product(det(a, b, c), p.scale)
-  sign_of_product(det(b, c, p), a.scale)
-  sign_of_product(det(c, a, p), b.scale)
-  sign_of_product(det(a, b, p), c.scale)
 }
 
 // A step that's in line with an edge doesn't change sides of it.
@@ -133,7 +117,4 @@ proof fn along_edge(a: Vector, b: Vector, p: Vector, q: Vector) {
 
   prove det(a, b, p) * q.scale - det(a, b, q) * p.scale
     == det(p, q, b) * a.scale - det(p, q, a) * b.scale
-
-  sign_of_product(det(a, b, p), q.scale)
-  sign_of_product(det(a, b, q), p.scale)
 }

@@ -88,8 +88,13 @@ pub proof fn Warp.is_one_to_one(self, source: Point, target: Point) {
   }
 
   image.image_is_mutual(@mesh, @source, source, @target, target)
+
+  // The source is in a face, and so within the frame.
   image.starts_inside(@mesh, @source, source, @target, target)
+
+  // So is the target, which is why a point that has been warped can always be warped back.
   image.starts_inside(@mesh, @target, target, @source, source)
+
   prove every other: Point {
     if @pairs(source, other) { other.coincides(target) }
   } by {
@@ -99,7 +104,6 @@ pub proof fn Warp.is_one_to_one(self, source: Point, target: Point) {
   prove every other: Point {
     if @pairs(other, target) { other.coincides(source) }
   } by {
-    image.image_is_mutual(@mesh, @source, other, @target, target)
     image.image_is_unique(@mesh, @target, target, @source, other, source)
   }
 }
@@ -119,9 +123,7 @@ pub fn Warp.backward(self, point: Point) -> Point fails Outside {
   claim if fails Outside(outside) { outside.points == [point] }
   claim if succeeds { @pairs(result, point) }
 
-  origin = map_point(@mesh, @target, @source, point)
-  proof image.image_is_mutual(@mesh, @target, point, @source, origin)
-  origin
+  map_point(@mesh, @target, @source, point)
 }
 
 fn map_point(mesh: Mesh, from: Sheet, to: Sheet, point: Point) -> Point fails Outside {
