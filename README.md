@@ -59,21 +59,39 @@ in under 10 µs. Mapping is slower among long, thin triangles: with all 100,000 
 ## What's proved
 These hold for every call that returns.
 - Adding, subtracting, multiplying, dividing and comparing Fractions is exact.
+- A frame is convex on both sides. One that's paired or pinned has just the corners and partners that
+  you gave it.
 - A point or a polyline is reported as outside exactly when it, or one of its vertices, is beyond an
-  edge of the frame.
+  edge of the frame. `Outside` lists all of those points and no others, in order.
+- A refusal for `:outside_frame`, `:off_edge` or `:clash` is given exactly when the table above says,
+  and lists just the landmarks that it says.
+- A refusal for `:fold` means that a triangle was still inverted or flat when the search for cures
+  ended. It lists every landmark at a corner of any such triangle, and no others.
+
+**Checked each time a warp is built,** on both sides: no triangle is inverted or flat, each edge has
+a triangle on its other side or lies along the frame, every landmark is a corner of a triangle, and
+one sample point is in just one triangle. Only a bug could fail that check, and it would panic.
+It's proved that no Warp gets past it, and that these follow from it:
+- The triangles cover the frame, with no gap and no overlap.
+- **Every landmark lands exactly on its partner,** in both directions, as do the frame's corners.
+- **A point that's warped there and back is exactly where it started,** from either side, even
+  where triangles meet. The way back is never reported as outside.
 - `forward` and `backward` never extrapolate. They use a triangle that holds the point, and return
   the same weighted mean of its corners on the other side.
-- Within one triangle, each corner lands exactly on its partner, and there and back restores a
-  point's position exactly.
+- A warped polyline has the images of your vertices, in order, and misses no bend. Each of its
+  segments joins the images of two points that are on your segment and in one triangle.
 
-**Checked each time a warp is built:** no triangle is inverted or flat on either side. It's proved
-that no Warp gets past that check.
+proved.stet states the two promises in bold, in terms of the public calls.
 
-**Only tested,** mostly against a slow, plain model on generated warps:
-- The triangles cover the frame exactly once on both sides, and have every landmark as a corner.
-  That's the step from one triangle to the whole sheet, so it's only tested that every landmark
-  lands, and that a round trip is exact where triangles meet.
-- A polyline gets the right vertices.
-- No fold is left that one flip would cure, and a refusal names the right landmarks.
-- Making and fitting frames, reading and printing numbers, and that equal positions are `==`.
-- Every call ends, and none panics on valid input.
+**Only tested,** mostly against a slow, plain model on generated warps, in frames of three to eight
+corners:
+- The triangulation and the search for cures are any good. The proofs would allow a poor mesh to be
+  refused, so it's only tested that the mesh is Delaunay, that no fold is left that one flip would
+  cure, and that good landmarks are accepted. Likewise that a convex frame is accepted.
+- Equal positions are `==`. The proofs say "at the same position", and `==` also needs numbers to be
+  in their lowest terms, which relies on std's unproved `gcd`. The claims on refusals compare points
+  by `==`.
+- The vertices that are added to a polyline come in order along it, and none is needless.
+- `pieces` lists the warp's triangles, and the order of the landmarks doesn't change them.
+- Fitting frames, and reading, printing and converting numbers.
+- Every call ends, and none panics on valid input. That includes passing the check above.
