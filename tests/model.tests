@@ -1,7 +1,6 @@
 // A slow, plain account of a warp, from its list of pieces. It works in fractions, searches every
 // piece, and uses none of the package's geometry.
 
-import arrays
 import rubbersheet { Fraction, Landmark, Piece, Point, Reason, Refusal }
 
 // Twice the signed area of a triangle.
@@ -171,7 +170,6 @@ fn piece_of(a: Landmark, b: Landmark, c: Landmark) -> Piece {
 }
 
 fn rotations(piece: Piece) -> List<List<Landmark>> {
-  [a, b, c] =
-    arrays.map([0, 1, 2], i => Landmark { source: piece.source[i], target: piece.target[i] })
-  [[a, b, c], [b, c, a], [c, a, b]]
+  corners = List.filled_by(3, i => Landmark { source: piece.source[i], target: piece.target[i] })
+  List.filled_by(3, i => corners[i..] + corners[..i])
 }

@@ -1,7 +1,6 @@
 // Generated warps. They're on a small grid, so that points often repeat, fall in line, share a
 // circle or lie on the frame.
 
-import arrays
 import random
 import rubbersheet { Fraction, Frame, Landmark, Piece, Point, Refusal, Warp, rectangle }
 import ./model
@@ -119,7 +118,10 @@ pub fn unflipped(corners: [Landmark], landmarks: [Landmark]) -> List<Piece> {
   partners = Map.of(corners + landmarks, pair => (pair.source, pair.target))
   frame = Frame.pinned(corners.map(pair => pair.source))
   still = Warp(frame, landmarks.map(pair => Landmark { ..pair, target: pair.source }))
-  still.pieces().map(piece => Piece { ..piece, target: arrays.map(piece.source, p => partners[p]) })
+  still.pieces().map(piece => {
+    [a, b, c] = piece.source
+    Piece { ..piece, target: [partners[a], partners[b], partners[c]] }
+  })
 }
 
 pub fn refusal_of(frame: Frame, landmarks: [Landmark]) -> Refusal? {
