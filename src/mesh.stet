@@ -20,6 +20,11 @@ pub spec fn Face.is_same_as(self, other: Face) -> Bool {
 
 pub spec fn Face.starts_lowest(self) -> Bool { @a < @b and @a < @c }
 
+// Returns the face from its lowest vertex, which is how `Mesh.faces` lists it.
+pub fn Face.from_lowest(self) -> Face {
+  if @a < @b and @a < @c { self } else if @b < @c { @next() } else { @next().next() }
+}
+
 pub type Mesh {
   // For each directed edge, the third corner of the face on its left.
   apexes: Map<(Size, Size), Size>,
@@ -54,6 +59,24 @@ pub fn Mesh.enter(self, exit: Face) -> Face {
 }
 
 pub fn Mesh.has(self, face: Face) -> Bool { @apexes.get((face.a, face.b)) == face.c }
+
+// Returns the faces that share an edge with this one, each from that edge.
+pub fn Mesh.neighbors(self, face: Face) -> List<Face> {
+  face.rotations().filter_map(side => @across(side))
+}
+
+// Returns the faces that can be reached from `starts` by crossing up to `reach` edges, each once
+// and from its lowest vertex. A start that's no longer in the mesh is left out.
+pub fn Mesh.faces_near(self, starts: [Face], reach: Int) -> List<Face> {
+  var found = Set<Face>(), frontier = starts.filter(face => @has(face))
+  for _ in 0..=reach {
+    fresh = Set.of(frontier.map(face => face.from_lowest())).difference(found)
+    found.add_all(fresh)
+    frontier = fresh.keys().flat_map(face => @neighbors(face))
+  }
+
+  found.keys()
+}
 
 // Returns each face once, starting from its lowest vertex.
 pub fn Mesh.faces(self) -> List<Face> {

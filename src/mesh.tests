@@ -33,3 +33,11 @@ test "a flip swaps the diagonal, and can be undone" {
   mesh.apply(flip.reversed())
   expect mesh.listed() == Mesh.fan(4).listed()
 }
+
+test "the faces near one are those within so many edges of it" {
+  mesh = Mesh.fan(9)
+  reach = each(0..5)
+  starts = [Face { a: 4, b: 5, c: 0 }, Face { a: 1, b: 2, c: 3 }]
+  expect mesh.faces_near(starts, reach).sorted_by(face => face.b)
+    == mesh.faces().filter(face => (face.b - 4).abs() <= reach).sorted_by(face => face.b)
+}

@@ -16,21 +16,43 @@ pub fn unfold(edit mesh: Mesh, source: Sheet, target: Sheet) -> List<Face> {
   var folds = find_folds(mesh, target)
 
   // Short chains go first, so that the mesh stays as close to Delaunay as it can.
-  var length = 1
-  while length <= longest_chain and not folds.is_empty() {
-    for fold in folds {
-      if not mesh.has(fold) { continue }
-      for side in sides_near(mesh, fold) {
-        if extend(edit mesh, source, target, Chain { flips_left: length }, side) { break }
-      }
-    }
-
-    remaining = find_folds(mesh, target)
-    if remaining.size == folds.size { length += 1 }
-    folds = remaining
+  for length in 1..=longest_chain {
+    if folds.is_empty() { break }
+    cure_by_chains(edit mesh, source, target, folds, length)
+    folds = find_folds(mesh, target)
   }
 
   folds
+}
+
+// Makes chains of up to `length` flips, until there's none that leaves fewer folds.
+fn cure_by_chains(
+  edit mesh: Mesh,
+  source: Sheet,
+  target: Sheet,
+  take folds: List<Face>,
+  length: Int,
+) {
+  while not folds.is_empty() {
+    var changed = List<Face>()
+    for fold in folds {
+      if not mesh.has(fold) { continue }
+      for side in sides_near(mesh, fold) {
+        chain = extend(edit mesh, source, target, Chain { flips_left: length }, side) else continue
+        changed.extend(chain.rim)
+        break
+      }
+    }
+
+    // A cure may open up another, but only for a fold whose chains can reach what has changed. They
+    // start up to one face away from it, and each flip takes in one more.
+    folds = folds_near(mesh, target, changed, length + 1)
+  }
+}
+
+// Returns the folds that are at most `reach` faces away from one of these.
+fn folds_near(mesh: Mesh, target: Sheet, faces: [Face], reach: Int) -> List<Face> {
+  mesh.faces_near(faces, reach).filter(face => not target.is_upright(face))
 }
 
 // Whether these are all the faces that are inverted or flat on the target, and no others.
@@ -52,21 +74,20 @@ fn count_folds(faces: [Face], target: Sheet) -> Int {
 
 // Returns the edges of a fold, and then the other edges of the faces next to it.
 fn sides_near(mesh: Mesh, fold: Face) -> List<Face> {
-  neighbors = fold.rotations().filter_map(side => mesh.across(side))
-  fold.rotations() + neighbors.flat_map(neighbor => neighbor.other_sides())
+  fold.rotations() + mesh.neighbors(fold).flat_map(neighbor => neighbor.other_sides())
 }
 
 // A chain of flips that's being tried. `rim` has the edges around the faces that it has changed.
 data Chain { flips_left: Int, folds_added: Int = 0, rim: List<Face> = [] }
 
 // Flips the first edge of `side`, and goes on around the chain's rim until there are fewer folds
-// than the chain began with. Returns false, with the faces as they were, if there's no way to.
-fn extend(edit mesh: Mesh, source: Sheet, target: Sheet, chain: Chain, side: Face) -> Bool {
+// than the chain began with. Returns the whole chain, or none, with the faces as they were.
+fn extend(edit mesh: Mesh, source: Sheet, target: Sheet, chain: Chain, side: Face) -> Chain? {
   decreases chain.flips_left
 
-  face = mesh.face_on(side.a, side.b) else return false
-  flip = mesh.flip_of(face) else return false
-  if not flip.after.all(new_face => source.is_upright(new_face)) { return false }
+  face = try mesh.face_on(side.a, side.b)
+  flip = try mesh.flip_of(face)
+  if not flip.after.all(new_face => source.is_upright(new_face)) { return none }
 
   longer = Chain {
     flips_left: chain.flips_left - 1,
@@ -76,14 +97,14 @@ fn extend(edit mesh: Mesh, source: Sheet, target: Sheet, chain: Chain, side: Fac
     rim: flip.after.flat_map(new_face => new_face.other_sides()) + chain.rim,
   }
 
-  if longer.folds_added >= 0 and longer.flips_left <= 0 { return false }
+  if longer.folds_added >= 0 and longer.flips_left <= 0 { return none }
   mesh.apply(flip)
-  if longer.folds_added < 0 { return true }
+  if longer.folds_added < 0 { return longer }
   for next in longer.rim {
     // allow(deep-input): `flips_left` starts at no more than `longest_chain`.
-    if extend(edit mesh, source, target, longer, next) { return true }
+    if extend(edit mesh, source, target, longer, next) is some(whole) { return whole }
   }
 
   mesh.apply(flip.reversed())
-  false
+  none
 }

@@ -90,3 +90,16 @@ test "a lone fold that one flip cures costs only that flip" {
 
   expect tried >= 10
 }
+
+// Only the folds near a cure are tried again, so this tries all of them.
+test "no chain of flips is left that would help" {
+  for seed in 0..30 {
+    (source, target) = shaken(seed, 30)
+    var mesh = delaunay.triangulate(source)
+    length = seed % longest_chain + 1
+    cure_by_chains(edit mesh, source, target, find_folds(mesh, target), length)
+    for side in find_folds(mesh, target).flat_map(fold => sides_near(mesh, fold)) {
+      expect extend(edit mesh, source, target, Chain { flips_left: length }, side) is none
+    }
+  }
+}

@@ -48,6 +48,15 @@ fn road(count: Size) -> List<Landmark> {
   List.filled_by(count, i => bulged(side / (count + 1) * (i + 1), side / 3))
 }
 
+// A road that makes a quarter turn. It needs a flip for each landmark, and each has to wait for the
+// one before.
+fn turned_road(count: Size) -> List<Landmark> {
+  List.filled_by(count, i => {
+    along = side / 4 + side / 2 / count * i
+    Landmark { source: Point.at(along, side / 2), target: bulged(side / 2, along).target }
+  })
+}
+
 fn frame() -> Frame {
   Frame([bulged(0, 0), bulged(side, 0), bulged(side, side), bulged(0, side)])
 }
@@ -109,5 +118,6 @@ fn main() {
   check("grid", frame(), grid(count))
   check("dented", frame(), dented(count))
   check("road", frame(), road(count))
+  check("turned road", frame(), turned_road(count))
   check_scrambled(count)
 }
