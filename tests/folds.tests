@@ -111,3 +111,19 @@ test "a fold is cured after a flip beside it has made room" {
   warp = Warp(pinned_square(1_000), still.map(((x, y)) => landmark(x, y, x, y)) + [moved])
   expect warp.forward(moved.source) == moved.target
 }
+
+// Two folds here share an edge. Flipping that one leaves fewer folds, but takes away their cures.
+test "three folds that each have a flip of their own are cured" {
+  landmarks = [
+    landmark(45, 43, 34, 42),
+    landmark(34, 49, 46, 56),
+    landmark(80, 26, 74, 15),
+    landmark(45, 82, 51, 86),
+    landmark(26, 16, 21, 22),
+    landmark(16, 76, 23, 66),
+    landmark(59, 75, 48, 71),
+    landmark(15, 47, 3, 55),
+  ]
+
+  expect refusal_of(pinned_square(100), landmarks) is none
+}
