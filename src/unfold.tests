@@ -2,7 +2,7 @@ import random
 import ./delaunay
 import ./frame { rectangle }
 import ./outline { Outline }
-import ./point { Point }
+import ./point { Point, turn }
 
 fn sheet(points: [Point]) -> Sheet {
   outline = Outline.of(rectangle(Point.at(0, 0), Point.at(20, 20))) else panic("it's convex")
@@ -103,3 +103,48 @@ test "no chain of flips is left that would help" {
     }
   }
 }
+
+// Returns a target on which each fold has a flip of its own that cures it. The flips are chosen
+// first, and then the points wander wherever that keeps the flipped mesh upright, making folds.
+fn curable_target(source: Sheet, seed: Int) -> Sheet {
+  start = delaunay.triangulate(source)
+  var rng = random.new(seed), cured = copy start, sides = start.sides()
+  rng.shuffle(edit sides)
+  for flip in sides.filter_map(side => start.flip_of(side)) {
+    is_free = flip.before.all(face => cured.has(face))
+    if is_free and flip.after.all(face => source.is_upright(face)) { cured.apply(flip) }
+  }
+
+  var points = copy source.points
+  for _ in 0..100 * (points.size - 4) {
+    vertex = rng.between(4, points.size - 1)
+    p = Point.at(rng.between(1, 19), rng.between(1, 19))
+    if folds_at(cured, points, vertex, p) == 0
+        and folds_at(start, points, vertex, p) >= folds_at(start, points, vertex, points[vertex]) {
+      points[vertex] = p
+    }
+  }
+
+  sheet(points[4..])
+}
+
+// Counts the folds that a vertex would be a corner of, if it were at p.
+fn folds_at(mesh: Mesh, points: [Point], vertex: Int, p: Point) -> Int {
+  mesh.sides().count(side => side.a == vertex and turn(p, points[side.b], points[side.c]) <= 0)
+}
+
+fn expect_one_flip_each(seed: Int, count: Size) {
+  source = shaken(seed, count).0
+  target = curable_target(source, seed)
+  start = delaunay.triangulate(source)
+  var mesh = copy start
+  expect unfold(edit mesh, source, target).is_empty()
+  expect mesh.faces().count(face => not start.has(face)) == 2 * find_folds(start, target).size
+}
+
+test "folds that each have a flip of their own are all cured" (seed: Int, count: Count) {
+  expect_one_flip_each(seed, count)
+}
+
+// Only about one target in a hundred has a flip that helps at first, but spoils the others.
+test "they're all cured in a crowd too" { expect_one_flip_each(each(0..200), 11) }
