@@ -1,6 +1,7 @@
 // Cures folds by flipping edges. A fold is a face that's inverted or flat on the target.
 
-import ./mesh { Face, Mesh }
+import graph { Network }
+import ./mesh { Face, Flip, Mesh }
 import ./sheet { Sheet }
 
 // One flip may only move a fold, or make room, so that the next can cure it. On random warps,
@@ -13,6 +14,7 @@ const longest_chain = 3
 pub fn unfold(edit mesh: Mesh, source: Sheet, target: Sheet) -> List<Face> {
   claim are_folds(result, mesh, target)
 
+  cure_singly(edit mesh, source, target)
   var folds = find_folds(mesh, target)
 
   // Short chains go first, so that the mesh stays as close to Delaunay as it can.
@@ -23,6 +25,44 @@ pub fn unfold(edit mesh: Mesh, source: Sheet, target: Sheet) -> List<Face> {
   }
 
   folds
+}
+
+// Cures every fold that one flip can, and makes no new one. This has to come before any chain,
+// since a flip that only merges two folds may use up the faces that their cures need.
+fn cure_singly(edit mesh: Mesh, source: Sheet, target: Sheet) {
+  var folds = find_folds(mesh, target)
+  while not folds.is_empty() {
+    cures = folds
+      .flat_map(fold => fold.rotations().filter_map(side => mesh.flip_of(side)))
+      .filter(flip => flip.after.all(face => source.is_upright(face) and target.is_upright(face)))
+
+    var changed = List<Face>()
+    for flip in most_at_once(cures) {
+      mesh.apply(flip)
+      changed.extend(flip.after)
+    }
+
+    folds = folds_near(mesh, target, changed, 1)
+  }
+}
+
+// Returns as many of the flips as can be made when no two may share a face.
+fn most_at_once(flips: [Flip]) -> List<Flip> {
+  var numbers = Map<Face, Int>(), pairs = List<(Int, Int)>()
+  for flip in flips {
+    one = numbers.get_or_insert(flip.before[0].from_lowest(), numbers.size)
+    other = numbers.get_or_insert(flip.before[1].from_lowest(), numbers.size)
+    pairs.push((one, other))
+  }
+
+  network = Network.undirected(numbers.size, pairs) else panic("every face has been numbered")
+  partners = network.maximum_matching()
+  var chosen = List<Flip>()
+  for i, (one, other) in pairs {
+    if partners[one] == u32(other) { chosen.push(flips[i]) }
+  }
+
+  chosen
 }
 
 // Makes chains of up to `length` flips, until there's none that leaves fewer folds.
