@@ -127,3 +127,19 @@ test "three folds that each have a flip of their own are cured" {
 
   expect refusal_of(pinned_square(100), landmarks) is none
 }
+
+// Flips can move this typo's folds onto a triangle of two good landmarks and a corner of the frame.
+test "a mistyped landmark is named, though its folds could be moved to others" {
+  good = [
+    landmark(82, 71, 80, 71),
+    landmark(73, 80, 74, 78),
+    landmark(31, 48, 29, 46),
+    landmark(63, 27, 63, 27),
+    landmark(34, 37, 35, 39),
+  ]
+
+  expect refusal_of(pinned_square(100), [landmark(84, 75, 85, 76)] + good) is none
+  refusal = refusal_of(pinned_square(100), [landmark(84, 75, 70, 76)] + good)
+  expect refusal?.reason == :fold
+  expect (refusal?.landmarks else []).has(0)
+}
