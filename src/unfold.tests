@@ -148,3 +148,10 @@ test "folds that each have a flip of their own are all cured" (seed: Int, count:
 
 // Only about one target in a hundred has a flip that helps at first, but spoils the others.
 test "they're all cured in a crowd too" { expect_one_flip_each(each(0..200), 11) }
+
+test "a fold that remains was there from the start, and wasn't made by a flip" {
+  (source, target) = shaken(each(0..100), 12)
+  start = delaunay.triangulate(source)
+  var mesh = copy start
+  expect unfold(edit mesh, source, target).all(fold => start.has(fold))
+}

@@ -156,15 +156,6 @@ pub fn is_within_one_flip(pieces: [Piece], sense: Int) -> Bool {
   false
 }
 
-// Whether a landmark and two of the others make a triangle on the source that's a fold.
-pub fn could_fold(a: Landmark, others: [Landmark], sense: Int) -> Bool {
-  others.any(
-    b => others.any(
-      c => sign(area(a.source, b.source, c.source)) > 0 and is_fold(piece_of(a, b, c), sense)
-    )
-  )
-}
-
 fn piece_of(a: Landmark, b: Landmark, c: Landmark) -> Piece {
   Piece { source: [a.source, b.source, c.source], target: [a.target, b.target, c.target] }
 }

@@ -100,12 +100,17 @@ fn expect_deserved(frame: Frame, landmarks: [Landmark], refusal: Refusal) {
     expect refusal == expected
   } else {
     expect refusal.reason == :fold
-    expect not model.is_within_one_flip(unflipped(corners, landmarks), target_sense(corners))
+    (pieces, sense) = (unflipped(corners, landmarks), target_sense(corners))
+    expect not model.is_within_one_flip(pieces, sense)
 
     // Someone is named, and each of them is a corner of a fold with others who are, or the frame.
-    named = refusal.landmarks.map(i => landmarks[i])
+    // That fold was there before any flip, so it's the landmarks' own doing.
+    named = refusal.landmarks.map(i => landmarks[i].source)
+    allowed = named + corners.map(pair => pair.source)
+    folds =
+      pieces.filter(piece => model.is_fold(piece, sense) and piece.source.all(p => allowed.has(p)))
     expect not named.is_empty()
-    expect named.all(pair => model.could_fold(pair, named + corners, target_sense(corners)))
+    expect named.all(p => folds.any(fold => fold.source.has(p)))
   }
 }
 
