@@ -1,6 +1,8 @@
 // How numbered vertices are joined into triangles. The source and the target share one mesh, so it
 // holds no positions.
 
+import graph
+
 // A triangle of the mesh, counterclockwise on the source. Where one edge matters, it's a to b.
 pub data Face { a: Size, b: Size, c: Size }
 
@@ -160,6 +162,27 @@ pub fn Mesh.flip_of(self, face: Face) -> Flip? {
 pub fn Mesh.apply(edit self, flip: Flip) {
   for face in flip.before { _ = @apexes.swap_remove((face.a, face.b)) }
   for face in flip.after { @add(face) }
+}
+
+// Undoes the flips that made these faces. The edges that this mesh still shares with `original` cut
+// both into the same patches, and each patch that has one of the faces gets its old faces back.
+pub fn Mesh.revert_around(edit self, faces: [Face], original: Mesh) {
+  new_sides = @patches(faces, original)
+  borders = new_sides.filter_map(side => original.face_on(side.a, side.b))
+  old_sides = original.patches(borders, self)
+  for side in new_sides { _ = @apexes.swap_remove((side.a, side.b)) }
+  for side in old_sides { @add(side) }
+}
+
+// Returns the faces that can be reached from `starts` without crossing an edge that `other` has,
+// each three times, once from each edge.
+fn Mesh.patches(self, starts: [Face], other: Mesh) -> List<Face> {
+  graph
+    .reachable(starts, side => {
+      if other.face_on(side.a, side.b) is not none { return [side.next()] }
+      [side.next(), @across(side) else panic("the meshes have the same edges along the frame")]
+    })
+    .keys()
 }
 
 // Takes over the face's three edges from any faces that had them.

@@ -41,3 +41,19 @@ test "the faces near one are those within so many edges of it" {
   expect mesh.faces_near(starts, reach).sorted_by(face => face.b)
     == mesh.faces().filter(face => (face.b - 4).abs() <= reach).sorted_by(face => face.b)
 }
+
+test "the flips around one face are undone, and those elsewhere are kept" {
+  original = Mesh.fan(8)
+  var mesh = copy original
+  for b in [2, 3, 6] { mesh.flip_spoke(b) }
+  mesh.revert_around([each(Face { a: 1, b: 2, c: 3 }, Face { a: 0, b: 1, c: 4 })], original)
+
+  var expected = copy original
+  expected.flip_spoke(6)
+  expect mesh.listed() == expected.listed()
+}
+
+fn Mesh.flip_spoke(edit self, b: Size) {
+  face = @face_on(0, b) else panic("it's a spoke of the fan")
+  @apply(@flip_of(face) else panic("it's an inner edge"))
+}

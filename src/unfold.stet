@@ -9,9 +9,24 @@ import ./sheet { Sheet }
 // further flip makes the search several times longer.
 const longest_chain = 3
 
-// Flips edges for as long as that leaves fewer folds, and returns the folds that remain. Every face
-// stays upright on the source.
+// Cures what folds it can, and returns the rest, each of which was in the mesh from the start.
+// Every face stays upright on the source.
 pub fn unfold(edit mesh: Mesh, source: Sheet, target: Sheet) -> List<Face> {
+  claim are_folds(result, mesh, target)
+
+  original = copy mesh
+  folds = reduce_folds(edit mesh, source, target)
+  if folds.is_empty() { return folds }
+
+  // Flips that end in a fold may have moved it off the landmark that's at fault, and onto good
+  // ones. So they're undone, apart from plain cures.
+  mesh.revert_around(folds, original)
+  cure_singly(edit mesh, source, target)
+  find_folds(mesh, target)
+}
+
+// Flips edges for as long as that leaves fewer folds, and returns the folds that remain.
+fn reduce_folds(edit mesh: Mesh, source: Sheet, target: Sheet) -> List<Face> {
   claim are_folds(result, mesh, target)
 
   cure_singly(edit mesh, source, target)

@@ -3,6 +3,7 @@ import ./delaunay
 import ./frame { rectangle }
 import ./outline { Outline }
 import ./point { Point, turn }
+import ./tiling { check_tiling }
 
 fn sheet(points: [Point]) -> Sheet {
   outline = Outline.of(rectangle(Point.at(0, 0), Point.at(20, 20))) else panic("it's convex")
@@ -36,11 +37,11 @@ fn can_one_flip_help(mesh: Mesh, source: Sheet, target: Sheet) -> Bool {
 
 type Count = Int where 0 <= it <= 12
 
-test "no fold remains that one flip would cure" (seed: Int, count: Count) {
+test "the search ends only when no flip would leave fewer folds" (seed: Int, count: Count) {
   (source, target) = shaken(seed, count)
   start = delaunay.triangulate(source)
   var mesh = copy start
-  folds = unfold(edit mesh, source, target)
+  folds = reduce_folds(edit mesh, source, target)
   expect folds == find_folds(mesh, target) and folds.size <= find_folds(start, target).size
   expect not can_one_flip_help(mesh, source, target)
   expect mesh.faces().size == start.faces().size
@@ -57,7 +58,7 @@ test "the search goes on for as long as it makes progress" {
   (seed, count) = each((257, 8), (291, 12))
   (source, target) = shaken(seed, count)
   var mesh = delaunay.triangulate(source)
-  _ = unfold(edit mesh, source, target)
+  _ = reduce_folds(edit mesh, source, target)
   expect not can_one_flip_help(mesh, source, target)
 }
 
@@ -149,9 +150,15 @@ test "folds that each have a flip of their own are all cured" (seed: Int, count:
 // Only about one target in a hundred has a flip that helps at first, but spoils the others.
 test "they're all cured in a crowd too" { expect_one_flip_each(each(0..200), 11) }
 
-test "a fold that remains was there from the start, and wasn't made by a flip" {
+test "a fold that remains was there from the start, and no flip would cure it" {
   (source, target) = shaken(each(0..100), 12)
   start = delaunay.triangulate(source)
   var mesh = copy start
-  expect unfold(edit mesh, source, target).all(fold => start.has(fold))
+  folds = unfold(edit mesh, source, target)
+  expect folds.all(fold => start.has(fold))
+  expect check_tiling(mesh, source)
+  for side in folds.flat_map(fold => copy fold.rotations()[..]) {
+    flip = mesh.flip_of(side) else continue
+    expect not flip.after.all(face => source.is_upright(face) and target.is_upright(face))
+  }
 }
