@@ -104,7 +104,7 @@ pub fn Fraction.from_float(x: F64) -> Fraction? {
 
   // An F64 has 53 significant bits, so scaling by 2^53 makes a whole number of its mantissa.
   (mantissa, exponent) = x.frexp()
-  digits = try Integer.from_float(mantissa * F64(1 << 53))
+  digits = Integer.from_float(mantissa * F64(1 << 53)) else panic("a mantissa is finite")
   shift = exponent - 53
   one = Integer.from_int(1)
   if shift >= 0 {
