@@ -3,19 +3,29 @@
 ## Open questions
 - **Where does the frame go?** SPEC.md gives partners only for the landmarks. Here the frame's
   corners have partners too: the user pins them, gives them, or has them fitted to the landmarks.
+  A fit treats a landmark on the frame like any other, so one at a corner or on an edge is refused
+  unless the fit happens to keep it there. The alternative is to give such a corner its landmark's
+  partner.
 - **Which landmarks are "offending"?** A triangle is inverted by its three corners together, and
   geometry can't tell which of them is wrong. So every landmark at a corner of a remaining fold is
-  listed.
-- **How hard should the package look for a cure?** It tries chains of up to three flips at and beside
-  each fold, and keeps one only if it leaves fewer folds. So a warp can be refused though some very
-  different triangulation would have no fold.
+  listed. That can miss a mistyped landmark in two ways: it may only block the cure of a fold among
+  good ones, or drag a fitted frame away from them. The alternative is to rebuild without each
+  suspect in turn, which is far slower.
+- **How hard should the package look for a cure?** It cures all the folds that one flip can. Then it
+  tries chains of up to three flips at and beside each fold, and keeps one only if it leaves fewer
+  folds. So a warp can be refused though some very different triangulation would have no fold, as
+  about 4% of the refusals of six badly shaken landmarks are.
 - **May a frame be concave?** Here it has to be convex on both sides, and turn at every corner.
+  So it's also refused if it lists a point partway along an edge, or its first corner again at the
+  end, as a GeoJSON ring does.
 
 ## What must always hold
 1. Every landmark lands exactly on its partner, in both directions.
 2. A point that I warp there and back is exactly the point that I started with.
-3. I never get a warp that folds or flattens the sheet. I'm told which landmarks are at the fold.
-4. I'm not refused over a fold that flipping one edge would cure.
+3. I never get a warp that folds or flattens the sheet. I'm told which landmarks are at the fold,
+   and it's never a fold that the package's own flips made.
+4. I'm not refused over a fold that flipping one edge would cure, nor over several that each have a
+   flip of their own.
 5. A point outside the frame is reported and never guessed, and a point inside it is always mapped.
 6. A warped polyline is the true image of my line: it has a vertex wherever the line crosses between
    triangles, and no others but my own.

@@ -49,12 +49,18 @@ A `Refusal` has the indexes of the offending `landmarks`, and the first of these
 | `:outside_frame` | Those whose source or target is outside the frame. |
 | `:off_edge` | Those that move onto or off one of its edges. Sliding along an edge is fine. |
 | `:clash` | Those that share a source but not a target, or a target but not a source. |
-| `:fold` | Those at the corners of a triangle that's still inverted or flat. A mistyped landmark is usually listed with a few of its neighbors. |
+| `:fold` | Those at the corners of a triangle that's still inverted or flat. A mistyped landmark is usually listed, with a few of its neighbors. It always is if no triangle of good landmarks was inverted or flat to begin with. |
 
 ## Speed
 On one core, 100,000 scattered landmarks build in about 2 seconds and 250 MB, and a point then maps
-in under 10 µs. Mapping is slower among long, thin triangles: with all 100,000 in one line it takes
-5 ms. Refusing 100,000 that were paired at random takes 25 seconds.
+in under 10 µs. Refusing 100,000 that were paired at random takes 13 seconds. Three things are slow:
+- **Long, thin triangles.** Mapping a point then takes time in proportion to the landmarks: 5 to
+  12 ms with 100,000 in one line, and 4 ms with 16,000 in two upright lines.
+- **A frame of thousands of corners.** Each landmark and each point is tested against every edge, and
+  the corners alone can take quadratic time. With 1,000 corners, 4,000 landmarks build in 3 seconds.
+- **Fitting a frame to fractions with unrelated denominators,** such as another warp's results. The
+  exact corners get longer with each landmark, and 1,000 take 7 seconds to fit and build. Whole
+  numbers, decimals and floats aren't affected.
 
 ## What's proved
 These hold for every call that returns.
@@ -87,11 +93,14 @@ proved.stet states the two promises in bold, in terms of the public calls.
 corners:
 - The triangulation and the search for cures are any good. The proofs would allow a poor mesh to be
   refused, so it's only tested that the mesh is Delaunay, that no fold is left that one flip would
-  cure, and that good landmarks are accepted. Likewise that a convex frame is accepted.
+  cure, that folds with a flip each are all cured, and that good landmarks are accepted. Likewise
+  that a convex frame is accepted.
+- The folds that a refusal blames were there before any flip.
 - Equal positions are `==`. The proofs say "at the same position", and `==` also needs numbers to be
   in their lowest terms, which relies on std's unproved `gcd`. The claims on refusals compare points
   by `==`.
 - The vertices that are added to a polyline come in order along it, and none is needless.
 - `pieces` lists the warp's triangles, and the order of the landmarks doesn't change them.
-- Fitting frames, and reading, printing and converting numbers.
+- `rectangle`, fitting frames, and reading, printing and converting numbers.
+- The work of a build keeps roughly in proportion to its landmarks.
 - Every call ends, and none panics on valid input. That includes passing the check above.
