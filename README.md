@@ -49,7 +49,7 @@ A `Refusal` has the indexes of the offending `landmarks`, and the first of these
 | `:outside_frame` | Those whose source or target is outside the frame. |
 | `:off_edge` | Those that move onto or off one of its edges. Sliding along an edge is fine. |
 | `:clash` | Those that share a source but not a target, or a target but not a source. |
-| `:fold` | Those at the corners of a triangle that's still inverted or flat. A mistyped landmark is usually listed, with a few of its neighbors. It always is if no triangle of good landmarks was inverted or flat to begin with. |
+| `:fold` | Those at the corners of a triangle that's still inverted or flat. A mistyped landmark is usually listed, with a few of its neighbors. It always is if it's a corner of every triangle that folded before any flip. |
 
 ## Speed
 On one core, 100,000 scattered landmarks build in about 2 seconds and 250 MB, and a point then maps
