@@ -1,0 +1,72 @@
+// Frames, and the warps that are built in them.
+
+import rubbersheet { Fraction, Frame, Landmark, Point, Refusal, Warp, rectangle }
+import ./scenes { landmark }
+
+fn square() -> List<Point> { rectangle(Point.at(0, 0), Point.at(12, 12)) }
+
+// The square's corners, one of which is pulled outward, and its middle.
+fn stretched_sheet() -> List<Landmark> {
+  [
+    landmark(0, 0, 0, 0),
+    landmark(12, 0, 12, 0),
+    landmark(12, 12, 16, 16),
+    landmark(0, 12, 0, 12),
+    landmark(6, 6, 7, 7),
+  ]
+}
+
+test "landmarks on a fitted frame's corners give them their partners, even if one is repeated" {
+  landmarks = stretched_sheet() + List.filled(each(0, 1), landmark(12, 12, 16, 16))
+  frame = Frame.fitted(square(), landmarks)
+  warp = Warp(frame, landmarks)
+  expect frame.corners() == landmarks[..4]
+
+  image = Point(Fraction(23, 2), Fraction(23, 2))
+  expect warp.forward(Point.at(9, 9)) == image and warp.backward(image) == Point.at(9, 9)
+}
+
+test "the other corners follow the fit to all of the landmarks" {
+  // The best fit moves nothing, but it would without the first.
+  landmarks = [
+    landmark(0, 0, -1, -1),
+    landmark(6, 2, 7, 3),
+    landmark(2, 6, 3, 7),
+    landmark(8, 8, 7, 7),
+  ]
+  frame = Frame.fitted(square(), landmarks)
+  expect frame.corners() == landmarks[..1] + Frame.pinned(square()).corners()[1..]
+  expect Warp(frame, landmarks).forward(Point.at(6, 0)) == Point(Fraction(11, 2), Fraction(-1, 2))
+}
+
+test "a corner whose landmarks disagree follows the fit" {
+  landmarks = [
+    landmark(0, 0, 1, 1),
+    landmark(0, 0, -1, -1),
+    landmark(6, 2, 6, 2),
+    landmark(2, 6, 2, 6),
+  ]
+  frame = Frame.fitted(square(), landmarks)
+  expect frame.corners() == Frame.pinned(square()).corners()
+  expect Warp(frame, landmarks) fails Refusal { reason: :outside_frame, landmarks: [1] }
+}
+
+test "the partners that landmarks give the corners have to be convex" {
+  dented = [
+    landmark(0, 0, 0, 0),
+    landmark(12, 0, 12, 0),
+    landmark(12, 12, 4, 4),
+    landmark(0, 12, 0, 12),
+  ]
+  expect Frame.fitted(square(), dented) fails :target_not_convex
+}
+
+test "a landmark elsewhere on a fitted frame's edge may slide along it, but not leave it" {
+  sliding = stretched_sheet() + [landmark(6, 0, 7, 0)]
+  warp = Warp(Frame.fitted(square(), sliding), sliding)
+  expect warp.forward(Point.at(3, 0)) == Point(Fraction(7, 2), Fraction(0))
+
+  leaving = stretched_sheet() + [landmark(6, 0, 6, 1)]
+  frame = Frame.fitted(square(), leaving)
+  expect Warp(frame, leaving) fails Refusal { reason: :off_edge, landmarks: [5] }
+}
