@@ -72,6 +72,27 @@ pub fn Frame.pinned(corners: [Point]) -> Frame fails FrameError {
 // transform that fits the landmarks best. Leave a margin, or a landmark that strays from that fit
 // may land outside the frame.
 pub fn Frame.fitted(corners: [Point], landmarks: [Landmark]) -> Frame fails FrameError {
+  claim if succeeds {
+    every p: Point { result.source.corners.has(p) == corners.has(p) }
+  }
+
+  claim if succeeds {
+    every landmark in landmarks {
+      if corners.has(landmark.source) and is_undisputed(landmarks, landmark) {
+        result.has_corner(landmark)
+      }
+    }
+  }
+
+  // So such a landmark is never refused as being outside the frame.
+  claim if succeeds {
+    every landmark in landmarks {
+      if corners.has(landmark.source) and is_undisputed(landmarks, landmark) {
+        result.source.encloses(landmark.source) and result.target.encloses(landmark.target)
+      }
+    }
+  }
+
   pairs = Set.of(landmarks).keys()
   fit = Fit.of(pairs.map(pair => pair.source), pairs.map(pair => pair.target)) else fail :no_fit
 
@@ -81,6 +102,13 @@ pub fn Frame.fitted(corners: [Point], landmarks: [Landmark]) -> Frame fails Fram
     target: fit.apply(corner),
   })) catch :target_not_convex {
     fail :no_fit
+  }
+}
+
+// Whether all the landmarks with this one's source agree about its target.
+spec fn is_undisputed(landmarks: [Landmark], landmark: Landmark) -> Bool {
+  every other in landmarks {
+    if other.source == landmark.source { other.target == landmark.target }
   }
 }
 

@@ -1,7 +1,8 @@
 // Frames, and the warps that are built in them.
 
-import rubbersheet { Fraction, Frame, Landmark, Point, Refusal, Warp, rectangle }
-import ./scenes { landmark }
+import rubbersheet { Fraction, Frame, FrameError, Landmark, Point, Refusal, Warp, rectangle }
+import ./model
+import ./scenes { Scene, landmark, refusal_of }
 
 fn square() -> List<Point> { rectangle(Point.at(0, 0), Point.at(12, 12)) }
 
@@ -69,4 +70,46 @@ test "a landmark elsewhere on a fitted frame's edge may slide along it, but not 
   leaving = stretched_sheet() + [landmark(6, 0, 6, 1)]
   frame = Frame.fitted(square(), leaving)
   expect Warp(frame, leaving) fails Refusal { reason: :off_edge, landmarks: [5] }
+}
+
+test "a fit that flattens the sheet fails, even if the corners' landmarks are convex" {
+  crossed = [landmark(2, 6, 24, 6), landmark(10, 6, -12, 6)]
+  expect Frame.fitted(square(), Frame.pinned(square()).corners() + crossed) fails :no_fit
+}
+
+test "a sheet whose corners are all landmarks is built in the frame that they make" (scene: Scene) {
+  (warp, inner) = scene.build()
+  landmarks = inner + scene.frame().corners()
+  expect Warp(Frame.fitted(scene.shape.corners(), landmarks), landmarks).pieces() == warp.pieces()
+}
+
+// A landmark on a corner, whose target may be a little way off.
+data Mark { corner: u8, right: Int where -2 <= it <= 2, up: Int where -2 <= it <= 2 }
+
+fn Mark.landmark(self, scene: Scene) -> Landmark {
+  corners = scene.shape.corners()
+  source = corners[Int(@corner) % corners.size]
+  moved = Point(source.x().add(Fraction(@right)), source.y().add(Fraction(@up)))
+  Landmark { source, target: scene.view.show(moved) }
+}
+
+test "a fitted frame is the model's, and no landmark that's its corner is outside or off it" (
+  scene: Scene,
+  marks: List<Mark>,
+) {
+  outline = scene.shape.corners()
+  on_corners = marks.first_items(4).map(mark => mark.landmark(scene))
+  landmarks = on_corners + scene.landmarks().first_items(3) + on_corners.last_items(1)
+  expected = model.fitted(outline, landmarks) catch error {
+    expect Frame.fitted(outline, landmarks) fails FrameError(given) and given == error
+    return
+  }
+
+  frame = Frame.fitted(outline, landmarks)
+  expect Set.of(frame.corners()) == Set.of(expected)
+  for pair in on_corners {
+    if landmarks.all(other => other.source != pair.source or other == pair) {
+      expect refusal_of(frame, [pair]) is none
+    }
+  }
 }

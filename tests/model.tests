@@ -1,7 +1,7 @@
 // A slow, plain account of a warp, from its list of pieces. It works in fractions, searches every
 // piece, and uses none of the package's geometry.
 
-import rubbersheet { Fraction, Landmark, Piece, Point, Reason, Refusal }
+import rubbersheet { Fraction, FrameError, Landmark, Piece, Point, Reason, Refusal }
 
 // Twice the signed area of a triangle.
 pub fn area(a: Point, b: Point, c: Point) -> Fraction {
@@ -163,4 +163,55 @@ fn piece_of(a: Landmark, b: Landmark, c: Landmark) -> Piece {
 fn rotations(piece: Piece) -> List<List<Landmark>> {
   corners = List.filled_by(3, i => Landmark { source: piece.source[i], target: piece.target[i] })
   List.filled_by(3, i => corners[i..] + corners[..i])
+}
+
+// Returns the corners and partners of a fitted frame, in the order of `outline`.
+pub fn fitted(outline: [Point], landmarks: [Landmark]) -> List<Landmark> fails FrameError {
+  var different = List<Landmark>()
+  for pair in landmarks { different.push_unique(pair) }
+  var partners = List<Point>()
+  for corner in outline { partners.push(best_fit(different, corner) else fail :no_fit) }
+  if not is_convex(outline) { fail :source_not_convex }
+  if not is_convex(partners) { fail :no_fit }
+
+  for i, corner in outline {
+    if different.filter(pair => pair.source == corner) is [only] { partners[i] = only.target }
+  }
+
+  if not is_convex(partners) { fail :target_not_convex }
+  List.filled_by(outline.size, i => Landmark { source: outline[i], target: partners[i] })
+}
+
+// Returns where the least-squares fit takes p. That's the mean of where each three landmarks would
+// take it, weighted by the square of their triangle's area.
+fn best_fit(landmarks: [Landmark], p: Point) -> Point? {
+  var x = Fraction(0), y = Fraction(0), total = Fraction(0)
+  for i, a in landmarks {
+    for j, b in landmarks[..i] {
+      for c in landmarks[..j] {
+        whole = area(a.source, b.source, c.source)
+        for (one, next, last) in [(a, b, c), (b, c, a), (c, a, b)] {
+          weight = area(p, next.source, last.source).mul(whole)
+          x = x.add(weight.mul(one.target.x()))
+          y = y.add(weight.mul(one.target.y()))
+          total = total.add(weight)
+        }
+      }
+    }
+  }
+
+  Point(try x.div(total), try y.div(total))
+}
+
+// Whether every corner is strictly on the same side of each edge that it isn't an end of.
+fn is_convex(polygon: [Point]) -> Bool {
+  var sides = Set<Int>()
+  for i, corner in polygon {
+    next = (i + 1) % polygon.size
+    for j, other in polygon {
+      if j != i and j != next { sides.add(sign(area(corner, polygon[next], other))) }
+    }
+  }
+
+  sides.size == 1 and not sides.has(0)
 }
