@@ -3,9 +3,6 @@
 ## Open questions
 - **Where does the frame go?** SPEC.md gives partners only for the landmarks. Here the frame's
   corners have partners too: the user pins them, gives them, or has them fitted to the landmarks.
-  A fit treats a landmark on the frame like any other, so one at a corner or on an edge is refused
-  unless the fit happens to keep it there. The alternative is to give such a corner its landmark's
-  partner.
 - **Which landmarks are "offending"?** A triangle is inverted by its three corners together, and
   geometry can't tell which of them is wrong. So every landmark at a corner of a remaining fold is
   listed. That can miss a mistyped landmark in two ways: it may only block the cure of a fold among
@@ -30,6 +27,8 @@
 6. A warped polyline is the true image of my line: it has a vertex wherever the line crosses between
    triangles, and no others but my own.
 7. Nothing is rounded, unless I ask for a float.
+8. If I get a fitted frame, and my landmarks agree on where one of its corners goes, that is where
+   it goes.
 
 ## Other rules
 - The triangles are the Delaunay triangulation of the sources and the frame's corners, apart from

@@ -33,7 +33,7 @@ mistyped landmark. Build it with `stet build demo/main.stet -o tmp/demo`, and ru
 | `Fraction(1, 3)`, `Fraction.parse(text)`, `Fraction.from_float(x)` | Makes an exact number. Only `to_float()` rounds. |
 | `Frame.pinned(points)` | Makes a frame that stays where it is. |
 | `Frame(corners)` | Makes a frame from corners that have partners, as landmarks do. |
-| `Frame.fitted(points, landmarks)` | Gives the corners partners by a least-squares affine fit to the landmarks. Leave a margin around them. |
+| `Frame.fitted(points, landmarks)` | Makes a frame whose corners get their partners from the landmarks. |
 | `Warp(frame, landmarks)` | Builds the warp, or fails with a `Refusal`. |
 | `forward(point)`, `backward(point)` | Maps a point, or fails with `Outside`. |
 | `forward_line(points)`, `backward_line(points)` | Maps a polyline, adding a vertex wherever it crosses between triangles. `Outside` lists every vertex that's outside the frame. |
@@ -41,6 +41,13 @@ mistyped landmark. Build it with `stet build demo/main.stet -o tmp/demo`, and ru
 
 A frame is a convex polygon on both sides, and includes its edges. Its target may be a mirror image
 of its source, as when y points down in a scan and up in a map.
+
+In a fitted frame, a corner that's a landmark's source takes that landmark's target as its partner.
+Every other corner, and one whose landmarks disagree, follows a least-squares affine fit to all of
+the landmarks. **Landmarks elsewhere on an edge, or near one, still need a margin,** or they may be
+refused as outside the frame or off its edge. The frame fails with `:no_fit` if the landmarks are too
+few or in line, or their fit flattens the sheet, and otherwise with `:target_not_convex` if the
+partners aren't a convex polygon.
 
 A `Refusal` has the indexes of the offending `landmarks`, and the first of these `reason`s to apply:
 
@@ -67,6 +74,8 @@ These hold for every call that returns.
 - Adding, subtracting, multiplying, dividing and comparing Fractions is exact.
 - A frame is convex on both sides. One that's paired or pinned has just the corners and partners that
   you gave it.
+- A fitted frame has just the corners that you gave it. Where the landmarks on a corner agree about
+  its target, that's the corner's partner, so they're inside the frame on both sides.
 - A point or a polyline is reported as outside exactly when it, or one of its vertices, is beyond an
   edge of the frame. `Outside` lists all of those points and no others, in order.
 - A refusal for `:outside_frame`, `:off_edge` or `:clash` is given exactly when the table above says,
@@ -101,6 +110,7 @@ corners:
   by `==`.
 - The vertices that are added to a polyline come in order along it, and none is needless.
 - `pieces` lists the warp's triangles, and the order of the landmarks doesn't change them.
-- `rectangle`, fitting frames, and reading, printing and converting numbers.
+- The partners of a fitted frame's other corners, and when a frame fails and with which error.
+- `rectangle`, and reading, printing and converting numbers.
 - The work of a build keeps roughly in proportion to its landmarks.
 - Every call ends, and none panics on valid input. That includes passing the check above.

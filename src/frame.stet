@@ -68,9 +68,10 @@ pub fn Frame.pinned(corners: [Point]) -> Frame fails FrameError {
   Frame(corners.map(corner => Landmark { source: corner, target: corner }))
 }
 
-// Makes a frame whose corners are only known on the source. Their partners come from the one affine
-// transform that fits the landmarks best. Leave a margin, or a landmark that strays from that fit
-// may land outside the frame.
+// Makes a frame from its corners on the source. A corner that's a landmark's source takes that
+// landmark's target, unless the landmarks there disagree. The other partners come from the one
+// affine transform that fits all the landmarks best. Leave a margin around those that aren't on a
+// corner, or one that strays from that fit may land outside the frame.
 pub fn Frame.fitted(corners: [Point], landmarks: [Landmark]) -> Frame fails FrameError {
   claim if succeeds {
     every p: Point { result.source.corners.has(p) == corners.has(p) }
@@ -96,13 +97,40 @@ pub fn Frame.fitted(corners: [Point], landmarks: [Landmark]) -> Frame fails Fram
   pairs = Set.of(landmarks).keys()
   fit = Fit.of(pairs.map(pair => pair.source), pairs.map(pair => pair.target)) else fail :no_fit
 
-  // An affine transform keeps a polygon convex, unless it flattens everything onto one line.
-  Frame(corners.map(corner => Landmark {
-    source: corner,
-    target: fit.apply(corner),
-  })) catch :target_not_convex {
-    fail :no_fit
+  // An affine transform keeps a polygon convex, unless it flattens everything onto one line. That's
+  // no fit, even if landmarks would give every corner a better partner.
+  estimates = corners.map(corner => Landmark { source: corner, target: fit.apply(corner) })
+  _ = Frame(estimates) catch :target_not_convex { fail :no_fit }
+
+  chosen = prefer_landmarks(estimates, landmarks)
+  frame = Frame(chosen)
+  prove every i in 0..corners.size {
+    chosen[i].source == corners[i] and frame.has_corner(chosen[i])
   }
+
+  prove every i, p in frame.source.corners {
+    chosen.has(Landmark { source: p, target: frame.target.corners[i] })
+  }
+
+  frame
+}
+
+// Replaces each corner by the landmark that's on it, unless there are several that disagree.
+fn prefer_landmarks(corners: [Landmark], landmarks: [Landmark]) -> List<Landmark> {
+  claim result.size == corners.size
+  claim every i, corner in corners {
+    result[i].source == corner.source and every landmark in landmarks {
+      if landmark.source == corner.source and is_undisputed(landmarks, landmark) {
+        result[i] == landmark
+      }
+    }
+  }
+
+  by_source = landmarks.group_by(pair => pair.source)
+  corners.map(corner => {
+    given = by_source.get(corner.source) else return corner
+    if given.all(pair => pair == given[0]) { given[0] } else { corner }
+  })
 }
 
 // Whether all the landmarks with this one's source agree about its target.
