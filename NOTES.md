@@ -1,20 +1,7 @@
 # Notes
 
 ## Open questions
-- **Where does the frame go?** SPEC.md gives partners only for the landmarks. Here the frame's
-  corners have partners too: the user pins them, gives them, or has them fitted to the landmarks.
-- **Which landmarks are "offending"?** A triangle is inverted by its three corners together, and
-  geometry can't tell which of them is wrong. So every landmark at a corner of a remaining fold is
-  listed. That can miss a mistyped landmark in two ways: it may only block the cure of a fold among
-  good ones, or drag a fitted frame away from them. The alternative is to rebuild without each
-  suspect in turn, which is far slower.
-- **How hard should the package look for a cure?** It cures all the folds that one flip can. Then it
-  tries chains of up to three flips at and beside each fold, and keeps one only if it leaves fewer
-  folds. So a warp can be refused though some very different triangulation would have no fold, as
-  about 4% of the refusals of six badly shaken landmarks are.
-- **May a frame be concave?** Here it has to be convex on both sides, and turn at every corner.
-  So it's also refused if it lists a point partway along an edge, or its first corner again at the
-  end, as a GeoJSON ring does.
+None.
 
 ## What must always hold
 1. Every landmark lands exactly on its partner, in both directions.
@@ -31,6 +18,19 @@
    it goes.
 
 ## Other rules
+- A frame's corners have partners, as landmarks do. The user pins them, gives them, or has them
+  fitted.
+- A frame is convex on both sides, and turns at every corner. So it's refused if it lists a point
+  partway along an edge.
+- If a frame's last corner equals its first, it counts once. In a paired frame, both its source and
+  its target have to be equal. Any other repeated corner is refused as not convex.
+- A fold lists every landmark at its corners, since geometry can't tell which of them is wrong. That
+  can miss a mistyped landmark that only blocks the cure of a fold among good ones, or that drags a
+  fitted frame away from them.
+- The search for cures is local. First it cures all the folds that one flip can, including those
+  that another cure opens up. Then it tries chains of up to three flips at and beside each fold, and
+  keeps one only if it leaves fewer folds. So a warp can be refused though some very different
+  triangulation would have no fold, as about 4% of the refusals of six badly shaken landmarks are.
 - The triangles are the Delaunay triangulation of the sources and the frame's corners, apart from
   flips that cure folds. So swapping sources and targets may give different triangles, and the
   inverse of a warp is its `backward`.
@@ -38,7 +38,8 @@
   starts or which way it runs.
 - A landmark that's repeated, or that equals a corner of the frame and its partner, counts once. If
   it offends, each of its indexes is listed.
-- A warp needs no landmarks. A fitted frame needs three that aren't in line.
+- A warp needs no landmarks. A fitted frame needs three that aren't in line, and its fit counts a
+  repeated landmark once.
 - A polyline keeps all of its own vertices, even repeated ones, and an empty one maps to an empty one.
 - A line gets a vertex at each crossing even if it doesn't bend there. One that runs along an edge
   gets a vertex only at each landmark that it passes through.
