@@ -40,7 +40,8 @@ mistyped landmark. Build it with `stet build demo/main.stet -o tmp/demo`, and ru
 | `pieces()` | Lists the triangles, with their corners on both sides. |
 
 A frame is a convex polygon on both sides, and includes its edges. Its target may be a mirror image
-of its source, as when y points down in a scan and up in a map.
+of its source, as when y points down in a scan and up in a map. Its list of corners may end with the
+first one again, as outlines from map files do. Any other repeated corner is refused.
 
 In a fitted frame, a corner that's a landmark's source takes that landmark's target as its partner.
 Every other corner, and one whose landmarks disagree, follows a least-squares affine fit to all of
@@ -111,6 +112,7 @@ corners:
 - The vertices that are added to a polyline come in order along it, and none is needless.
 - `pieces` lists the warp's triangles, and the order of the landmarks doesn't change them.
 - The partners of a fitted frame's other corners, and when a frame fails and with which error.
+- A closed outline gives the same frame as an open one.
 - `rectangle`, and reading, printing and converting numbers.
 - The work of a build keeps roughly in proportion to its landmarks.
 - Every call ends, and none panics on valid input. That includes passing the check above.

@@ -26,26 +26,34 @@ pub FrameError is Shown {
 
 // Makes a frame from three or more corners and their partners, listed in order around it. The
 // targets may run the other way from the sources, as they do when y points down in a scan and up in
-// a map.
+// a map. The list may end with its first corner again, as an outline in a map file does.
 pub fn Frame.new(corners: [Landmark]) -> Frame fails FrameError {
   claim if succeeds {
     every pair: Landmark { result.has_corner(pair) == corners.has(pair) }
   }
 
-  given = Outline.of(corners.map(corner => corner.source)) else fail :source_not_convex
+  ring = without_closing(corners)
+  given = Outline.of(ring.map(corner => corner.source)) else fail :source_not_convex
 
   // The corners are kept counterclockwise from the leftmost, so that a warp doesn't depend on how
   // they were listed.
   var first = 0
-  for i, corner in corners {
-    if corner.source.precedes(corners[first].source) { first = i }
+  for i, corner in ring {
+    if corner.source.precedes(ring[first].source) { first = i }
   }
 
-  ordered = listed_from(corners, first, given.sense)
+  ordered = listed_from(ring, first, given.sense)
   source = Outline.of(ordered.map(corner => corner.source)) else panic("it's the same polygon")
   if source.sense != 1 { panic("the corners were put in counterclockwise order") }
   target = Outline.of(ordered.map(corner => corner.target)) else fail :target_not_convex
   Frame { source, target }
+}
+
+// Leaves out the last corner if it repeats the first.
+fn without_closing(corners: [Landmark]) -> [Landmark] {
+  claim every pair: Landmark { result.has(pair) == corners.has(pair) }
+
+  if corners is [first, .., last] and first == last { corners[..corners.size - 1] } else { corners }
 }
 
 // Goes once around the corners, forward if `step` is 1 and backward if it's -1.

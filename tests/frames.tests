@@ -2,7 +2,7 @@
 
 import rubbersheet { Fraction, Frame, FrameError, Landmark, Point, Refusal, Warp, rectangle }
 import ./model
-import ./scenes { Scene, landmark, refusal_of }
+import ./scenes { Scene, Shape, View, landmark, points, refusal_of }
 
 fn square() -> List<Point> { rectangle(Point.at(0, 0), Point.at(12, 12)) }
 
@@ -112,4 +112,59 @@ test "a fitted frame is the model's, and no landmark that's its corner is outsid
       expect refusal_of(frame, [pair]) is none
     }
   }
+}
+
+fn closed<T: Copy>(corners: [T]) -> List<T> { corners + corners[..1] }
+
+test "a closed outline is a frame" {
+  frame = Frame.pinned(closed(square()))
+  expect frame.corners().size == 4
+  warp = Warp(frame, [landmark(6, 6, 8, 4)])
+  expect warp.forward(Point.at(6, 2)) == Point(Fraction(20, 3), Fraction(4, 3))
+}
+
+expect Frame.pinned(closed(closed(square()))) fails :source_not_convex
+expect Frame.pinned(points([(0, 0), (12, 0), (0, 0)])) fails :source_not_convex
+expect Frame.pinned(points([(0, 0)])) fails :source_not_convex
+expect Frame.pinned(points([(0, 0), (0, 0)])) fails :source_not_convex
+
+test "a paired outline has to close on both sides" {
+  corners = Frame.pinned(square()).corners()
+  expect Frame(corners + [landmark(0, 0, 1, 1)]) fails :source_not_convex
+  expect Frame(corners + [landmark(-1, 6, 0, 0)]) fails :target_not_convex
+}
+
+// Returns a shape's corners, from each of them and in both directions.
+fn each_outline() -> List<Point> {
+  corners = each(Shape.all).corners()
+  start = each(0..corners.size)
+  rotated = corners[start..] + corners[..start]
+  if each(false, true) { rotated.reversed() } else { rotated }
+}
+
+// Returns landmarks on three of the corners and one inside, which no affine transform fits.
+fn survey(outline: [Point]) -> List<Landmark> {
+  outline[..3].map(mirrored) + [Landmark { ..mirrored(Point.at(4, 3)), source: Point.at(4, 4) }]
+}
+
+fn mirrored(source: Point) -> Landmark { Landmark { source, target: View.mirrored.show(source) } }
+
+test "closing an outline changes no pinned, paired or fitted frame" {
+  outline = each_outline()
+  (pairs, landmarks) = (outline.map(mirrored), survey(outline))
+  expect Frame.pinned(closed(outline)).corners() == Frame.pinned(outline).corners()
+  expect Frame(closed(pairs)).corners() == Frame(pairs).corners()
+  expect Frame.fitted(closed(outline), landmarks).corners()
+    == Frame.fitted(outline, landmarks).corners()
+}
+
+test "any other repeated corner is refused, in an open outline or a closed one" {
+  corners = each(Shape.all).corners()
+  var outline = if each(false, true) { closed(corners) } else { copy corners }
+  outline.insert(each(0..=outline.size), corners[each(0..corners.size)])
+  if outline.size == corners.size + 1 and outline.first() == outline.last() { return }
+
+  expect Frame.pinned(outline) fails :source_not_convex
+  expect Frame(outline.map(mirrored)) fails :source_not_convex
+  expect Frame.fitted(outline, survey(corners)) fails :source_not_convex
 }
