@@ -105,6 +105,16 @@ test "no chain of flips is left that would help" {
   }
 }
 
+// NOTES.md promises three flips, so this doesn't take its length from `longest_chain`.
+test "the search ends only when no chain of three flips would help" {
+  (source, target) = shaken(each(0..100), 12)
+  var mesh = delaunay.triangulate(source)
+  folds = reduce_folds(edit mesh, source, target)
+  for side in folds.flat_map(fold => sides_near(mesh, fold)) {
+    expect extend(edit mesh, source, target, Chain { flips_left: 3 }, side) is none
+  }
+}
+
 // Returns a target on which each fold has a flip of its own that cures it. The flips are chosen
 // first, and then the points wander wherever that keeps the flipped mesh upright, making folds.
 fn curable_target(source: Sheet, seed: Int) -> Sheet {

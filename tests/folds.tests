@@ -143,3 +143,13 @@ test "a mistyped landmark is named, though its folds could be moved to others" {
   expect refusal?.reason == :fold
   expect (refusal?.landmarks else []).has(0)
 }
+
+test "a fold that needs a chain of three flips is cured" {
+  landmarks = [
+    landmark(13, 13, 18, 19),
+    landmark(10, 8, 16, 6),
+    landmark(18, 15, 13, 13),
+    landmark(10, 11, 15, 16),
+  ]
+  expect refusal_of(pinned_square(20), landmarks) is none
+}
