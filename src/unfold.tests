@@ -167,7 +167,18 @@ test "a fold that remains was there from the start, and no flip would cure it" {
   folds = unfold(edit mesh, source, target)
   expect folds.all(fold => start.has(fold))
   expect check_tiling(mesh, source)
-  for side in folds.flat_map(fold => copy fold.rotations()[..]) {
+  expect_no_single_cure(mesh, source, target)
+}
+
+test "single cures go on until there's none left, even one that another has opened up" {
+  (source, target) = shaken(each(0..100), 30)
+  var mesh = delaunay.triangulate(source)
+  cure_singly(edit mesh, source, target)
+  expect_no_single_cure(mesh, source, target)
+}
+
+fn expect_no_single_cure(mesh: Mesh, source: Sheet, target: Sheet) {
+  for side in find_folds(mesh, target).flat_map(fold => copy fold.rotations()[..]) {
     flip = mesh.flip_of(side) else continue
     expect not flip.after.all(face => source.is_upright(face) and target.is_upright(face))
   }

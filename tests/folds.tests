@@ -153,3 +153,15 @@ test "a fold that needs a chain of three flips is cured" {
   ]
   expect refusal_of(pinned_square(20), landmarks) is none
 }
+
+// These landmarks are refused if the chains start after just one round of single cures.
+test "a cure that another opens up is made before any chain" {
+  landmarks = [
+    landmark(13, 9, 16, 8),
+    landmark(13, 12, 13, 16),
+    landmark(16, 19, 19, 15),
+    landmark(7, 12, 6, 15),
+    landmark(4, 15, 1, 13),
+  ]
+  expect refusal_of(pinned_square(20), landmarks) is none
+}
