@@ -115,6 +115,9 @@ fn main() {
   check("scattered", frame(), scattered(count))
   margin = rectangle(Point.at(-side / 10, -side / 10), Point.at(side + side / 10, side + side / 10))
   check("fitted", Frame.fitted(margin, scattered(count)), scattered(count))
+  surveyed = scattered(count) + frame().corners()
+  outline = rectangle(Point.at(0, 0), Point.at(side, side)) + [Point.at(0, 0)]
+  check("fitted to its corners", Frame.fitted(outline, surveyed), surveyed)
   check("grid", frame(), grid(count))
   check("dented", frame(), dented(count))
   check("road", frame(), road(count))
