@@ -103,12 +103,12 @@ proved.stet states the two promises in bold, in terms of the public calls.
 corners:
 - The triangulation and the search for cures are any good. The proofs would allow a poor mesh to be
   refused, so it's only tested that the mesh is Delaunay, that no fold is left that one flip would
-  cure, that folds with a flip each are all cured, and that good landmarks are accepted. Likewise
-  that a convex frame is accepted.
+  cure, that folds with a flip each are all cured, that single cures come before chains of up to
+  three flips, and that good landmarks are accepted. Likewise that a convex frame is accepted.
 - The folds that a refusal blames were there before any flip.
 - Equal positions are `==`. The proofs say "at the same position", and `==` also needs numbers to be
-  in their lowest terms, which relies on std's unproved `gcd`. The claims on refusals compare points
-  by `==`.
+  in their lowest terms, which relies on std's unproved `gcd`. The claims on frames and refusals
+  compare points by `==`.
 - The vertices that are added to a polyline come in order along it, and none is needless.
 - `pieces` lists the warp's triangles, and the order of the landmarks doesn't change them.
 - The partners of a fitted frame's other corners, and when a frame fails and with which error.
