@@ -1,7 +1,9 @@
 # Notes
 
 ## Open questions
-None.
+- Do the frame's corners count as sources in "no four sources on a circle"? I took it that they do,
+  since a corner has a source as a landmark does, and rule 9 says so. Where corners and landmarks
+  share a circle, a check may pick other triangles than the warp of the other landmarks would.
 
 ## What must always hold
 1. Every landmark lands exactly on its partner, in both directions.
@@ -16,6 +18,12 @@ None.
 7. Nothing is rounded, unless I ask for a float.
 8. If I get a fitted frame, and my landmarks agree on where one of its corners goes, that is where
    it goes.
+9. A landmark's own target never affects its expected target. If those with other sources give a
+   warp with no flips, and no four of their sources and the corners are on a circle, it's exactly
+   where that warp sends the source.
+10. Weeding gives the very warp that I'd build from the kept landmarks. None of them misses by more
+    than the tolerance when I check them again, and each index is either kept or dropped, once.
+11. The order of my landmarks changes no miss, nor which are dropped.
 
 ## Other rules
 - A frame's corners have partners, as landmarks do. The user pins them, gives them, or has them
@@ -46,3 +54,8 @@ None.
 - A polyline that's warped there and back keeps the vertices that were added, which are on the
   original line.
 - A number in text is a whole number, a decimal or a ratio, with no exponent and no spaces.
+- Where four or more of a check's points share a circle, its triangles there all meet at the one
+  with the smallest x, and then y. A warp makes its own choice.
+- Weeding drops the landmarks whose source is outside the frame strictly by index, even if that puts
+  another between two copies.
+- If the tolerance is negative and the corners aren't convex, weeding fails for the tolerance.
