@@ -1,46 +1,78 @@
 // An exact least-squares fit of one affine transform to pairs of points.
 
-import ./fraction { Fraction }
+import arrays
+import big { Integer }
+import ./fraction { divide_exactly }
 import ./point { Point }
 
-// One coordinate of a target, as a function of the source.
-type Plane { per_x: Fraction, per_y: Fraction, at_origin: Fraction }
+// A number for each of a source's x, its y and the constant 1.
+type Row = [Integer; 3]
 
-pub type Fit { x: Plane, y: Plane }
+// A target's coordinates as functions of the source, times `scale`.
+pub type Fit { x: Row, y: Row, scale: Integer }
 
-// Returns the transform that takes each source closest to the target with the same index. Returns
-// none if the sources are all in line, since many transforms then do equally well.
-pub fn Fit.of(sources: [Point], targets: [Point]) -> Fit? {
-  require sources.size == targets.size
+// All that a fit needs to know about its pairs. A pair can be taken out again, so a fit to all but
+// a few doesn't have to visit the rest.
+pub type Sums {
+  // The sums of the source's x, its y, 1, the target's x and its y, each times the source's Row.
+  rows: [Row; 5],
+  // The denominator of every sum. With just one, fitting never has to reduce a fraction.
+  scale: Integer,
+}
 
-  if sources.is_empty() { return none }
-  (xs, ys) = (sources.map(p => p.x()), sources.map(p => p.y()))
-  Fit {
-    x: try Plane.of(xs, ys, targets.map(p => p.x())),
-    y: try Plane.of(xs, ys, targets.map(p => p.y())),
+// Returns the sums of no pairs.
+pub fn Sums.new() -> Sums {
+  zero = Integer.from_int(0)
+  row = [zero, zero, zero]
+  Sums { rows: [row, row, row, row, row], scale: Integer.from_int(1) }
+}
+
+pub fn Sums.add(edit self, source: Point, target: Point) { @add_times(1, source, target) }
+
+// Takes out a pair that was added.
+pub fn Sums.remove(edit self, source: Point, target: Point) { @add_times(-1, source, target) }
+
+fn Sums.add_times(edit self, times: Int, source: Point, target: Point) {
+  denominator = source.scale.mul(source.scale).mul(target.scale)
+  common = @scale.magnitude.gcd(denominator.magnitude).to_integer()
+  growth = divide_exactly(denominator, common)
+  weight = divide_exactly(@scale, common).mul_int(times)
+  @scale = @scale.mul(growth)
+
+  position = row_of(source)
+  values = position.map(n => n.mul(target.scale))
+    + [target.scaled_x.mul(source.scale), target.scaled_y.mul(source.scale)]
+  for i, edit row in @rows {
+    weighted = values[i].mul(weight)
+    for j, edit sum in row { sum = sum.mul(growth).add(weighted.mul(position[j])) }
   }
 }
 
-pub fn Fit.apply(self, p: Point) -> Point { Point(@x.at(p), @y.at(p)) }
-
-// Solves the normal equations by Cramer's rule.
-fn Plane.of(xs: [Fraction], ys: [Fraction], values: [Fraction]) -> Plane? {
-  (xx, xy, yy) = (covariance(xs, xs), covariance(xs, ys), covariance(ys, ys))
-  (xv, yv) = (covariance(xs, values), covariance(ys, values))
-  determinant = xx.mul(yy).sub(xy.mul(xy))
-  per_x = try xv.mul(yy).sub(yv.mul(xy)).div(determinant)
-  per_y = try yv.mul(xx).sub(xv.mul(xy)).div(determinant)
-  Plane { per_x, per_y, at_origin: mean(values).sub(per_x.mul(mean(xs))).sub(per_y.mul(mean(ys))) }
+// Returns the transform that takes each source closest to its target. Returns none if the sources
+// are all in line, since many transforms then do equally well.
+pub fn Sums.fit(self) -> Fit? {
+  // The first three rows are the matrix of the normal equations, which Cramer's rule solves.
+  [a, b, c, target_x, target_y] = @rows
+  cofactors = [cross(b, c), cross(c, a), cross(a, b)]
+  determinant = dot(a, cofactors[0])
+  if determinant.is_zero() { return none }
+  Fit {
+    x: arrays.map(cofactors, row => dot(row, target_x)),
+    y: arrays.map(cofactors, row => dot(row, target_y)),
+    scale: determinant,
+  }
 }
 
-fn Plane.at(self, p: Point) -> Fraction { @per_x.mul(p.x()).add(@per_y.mul(p.y())).add(@at_origin) }
-
-fn covariance(a: [Fraction], b: [Fraction]) -> Fraction {
-  mean(List.filled_by(a.size, i => a[i].mul(b[i]))).sub(mean(a).mul(mean(b)))
+pub fn Fit.apply(self, p: Point) -> Point {
+  position = row_of(p)
+  Point.ratio(dot(@x, position), dot(@y, position), @scale.mul(p.scale))
 }
 
-fn mean(numbers: [Fraction]) -> Fraction {
-  var sum = Fraction(0)
-  for number in numbers { sum = sum.add(number) }
-  sum.mul(Fraction(1, numbers.size))
+// Returns x, y and 1, times the point's scale.
+fn row_of(p: Point) -> Row { [p.scaled_x, p.scaled_y, p.scale] }
+
+fn dot(a: Row, b: Row) -> Integer { a[0].mul(b[0]).add(a[1].mul(b[1])).add(a[2].mul(b[2])) }
+
+fn cross(a: Row, b: Row) -> Row {
+  arrays.map([(1, 2), (2, 0), (0, 1)], ((i, j)) => a[i].mul(b[j]).sub(a[j].mul(b[i])))
 }

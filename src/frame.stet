@@ -1,6 +1,6 @@
 // Landmarks, and the frame around them.
 
-import ./fit { Fit }
+import ./fit { Sums }
 import ./outline { Outline }
 import ./point { Point }
 
@@ -102,8 +102,7 @@ pub fn Frame.fitted(corners: [Point], landmarks: [Landmark]) -> Frame fails Fram
     }
   }
 
-  pairs = Set.of(landmarks).keys()
-  fit = Fit.of(pairs.map(pair => pair.source), pairs.map(pair => pair.target)) else fail :no_fit
+  fit = sums_of(landmarks).fit() else fail :no_fit
 
   // An affine transform keeps a polygon convex, unless it flattens everything onto one line. That's
   // no fit, even if landmarks would give every corner a better partner.
@@ -121,6 +120,13 @@ pub fn Frame.fitted(corners: [Point], landmarks: [Landmark]) -> Frame fails Fram
   }
 
   frame
+}
+
+// Returns the sums for a fit, in which a repeated landmark counts once.
+pub fn sums_of(landmarks: [Landmark]) -> Sums {
+  var sums = Sums()
+  for pair in Set.of(landmarks) { sums.add(pair.source, pair.target) }
+  sums
 }
 
 // Replaces each corner by the landmark that's on it, unless there are several that disagree.
