@@ -67,6 +67,16 @@ pub fn Mesh.neighbors(self, face: Face) -> List<Face> {
   face.rotations().filter_map(side => @across(side))
 }
 
+// Returns the vertices that an edge joins to this one.
+pub fn Mesh.joined_to(self, vertex: Size) -> List<Size> {
+  // A vertex on the frame has faces only part of the way around, so this goes both ways.
+  graph
+    .reachable([@face_at(vertex).b], other => {
+      [(vertex, other), (other, vertex)].filter_map(edge => @apexes.get(edge))
+    })
+    .keys()
+}
+
 // Returns the faces that can be reached from `starts` by crossing up to `reach` edges, each once
 // and from its lowest vertex. A start that's no longer in the mesh is left out.
 pub fn Mesh.faces_near(self, starts: [Face], reach: Int) -> List<Face> {

@@ -34,6 +34,14 @@ test "a flip swaps the diagonal, and can be undone" {
   expect mesh.listed() == Mesh.fan(4).listed()
 }
 
+test "a vertex's neighbors are found, whether it's inside or on the frame" {
+  var mesh = Mesh.fan(5)
+  mesh.split_face(Face { a: 0, b: 2, c: 3 }, 5)
+  expect mesh.joined_to(5).sorted() == [0, 2, 3]
+  expect mesh.joined_to(2).sorted() == [0, 1, 3, 5]
+  expect mesh.joined_to(0).sorted() == [1, 2, 3, 4, 5]
+}
+
 test "the faces near one are those within so many edges of it" {
   mesh = Mesh.fan(9)
   reach = each(0..5)

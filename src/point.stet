@@ -126,14 +126,17 @@ pub fn turn(a: Point, b: Point, c: Point) -> Int {
 }
 
 // Whether p is strictly inside the circle through a, b and c, which run counterclockwise.
-pub fn is_in_circle(a: Point, b: Point, c: Point, p: Point) -> Bool {
+pub fn is_in_circle(a: Point, b: Point, c: Point, p: Point) -> Bool { circle_side(a, b, c, p) > 0 }
+
+// Returns 1 if p is inside that circle, -1 if it's outside, and 0 if it's on it.
+pub fn circle_side(a: Point, b: Point, c: Point, p: Point) -> Int {
   (ax, ay, a_squared) = offset(a, p)
   (bx, by, b_squared) = offset(b, p)
   (cx, cy, c_squared) = offset(c, p)
   determinant = a_squared.mul(bx.mul(cy).sub(by.mul(cx)))
     .add(b_squared.mul(cx.mul(ay).sub(cy.mul(ax))))
     .add(c_squared.mul(ax.mul(by).sub(ay.mul(bx))))
-  determinant.sign() > 0
+  determinant.sign()
 }
 
 // Returns one row of the circle test: the step from `origin` to p, and its squared length. The row
