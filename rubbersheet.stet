@@ -6,6 +6,8 @@ pub module
 
 import ./src/fraction
 import ./src/frame
+import ./src/framing
+import ./src/misses
 import ./src/point
 import ./src/refusal
 import ./src/warp
@@ -20,8 +22,17 @@ pub type Piece = warp.Piece
 pub type Outside = warp.Outside
 pub type Refusal = refusal.Refusal
 pub type Reason = refusal.Reason
+pub type Framing = framing.Framing
+pub type Finding = misses.Finding
+pub type Miss = misses.Miss
 
 // Returns the four corners of the upright rectangle that has these two as opposite corners.
 pub fn rectangle(corner: Point, opposite: Point) -> List<Point> {
   frame.rectangle(corner, opposite)
+}
+
+// Says how far each landmark's target is from where the landmarks with other sources would put it,
+// with the longest miss first. It works even on landmarks that a Warp would refuse.
+pub fn check_landmarks(within: Framing, landmarks: [Landmark]) -> List<Finding> {
+  misses.check_landmarks(within, landmarks)
 }

@@ -1,7 +1,7 @@
 // A slow, plain account of a warp, from its list of pieces. It works in fractions, searches every
 // piece, and uses none of the package's geometry.
 
-import rubbersheet { Fraction, FrameError, Landmark, Piece, Point, Reason, Refusal }
+import rubbersheet { Finding, Fraction, FrameError, Landmark, Miss, Piece, Point, Reason, Refusal }
 
 // Twice the signed area of a triangle.
 pub fn area(a: Point, b: Point, c: Point) -> Fraction {
@@ -214,4 +214,71 @@ fn is_convex(polygon: [Point]) -> Bool {
   }
 
   sides.size == 1 and not sides.has(0)
+}
+
+// Returns every target that a check could expect for a source, in a frame with these corners. There
+// are several only where points share a circle.
+pub fn expected_targets(corners: [Landmark], landmarks: [Landmark], source: Point) -> List<Point> {
+  outline = corners.map(pair => pair.source)
+  var vertices = copy corners
+  for pair in others(outline, landmarks, source) {
+    is_disputed = landmarks.any(other => other.source == pair.source and other != pair)
+    if not is_disputed and not outline.has(pair.source) { vertices.push_unique(pair) }
+  }
+
+  var pieces = List<Piece>()
+  for i, a in vertices {
+    for j, b in vertices[..i] {
+      for c in vertices[..j] {
+        piece = piece_of(a, b, c)
+        if holds(piece.source, source) and is_delaunay(piece, vertices) { pieces.push(piece) }
+      }
+    }
+  }
+
+  images(pieces, source)
+}
+
+// Returns the landmarks that have a say in where a source is expected.
+pub fn others(outline: [Point], landmarks: [Landmark], source: Point) -> List<Landmark> {
+  landmarks.filter(pair => pair.source != source and holds(outline, pair.source))
+}
+
+// Whether the piece's sources have a circle, and no vertex is nearer to its center than they are.
+fn is_delaunay(piece: Piece, vertices: [Landmark]) -> Bool {
+  [a, b, c] = piece.source
+  var x = Fraction(0), y = Fraction(0)
+  for (one, next, last) in [(a, b, c), (b, c, a), (c, a, b)] {
+    weight =
+      squared_distance(one, Point.at(0, 0)).div(area(a, b, c).mul(Fraction(2))) else return false
+    x = x.add(weight.mul(next.y().sub(last.y())))
+    y = y.add(weight.mul(last.x().sub(next.x())))
+  }
+
+  center = Point(x, y)
+  reach = squared_distance(a, center)
+  vertices.all(pair => squared_distance(pair.source, center).compare(reach) >= 0)
+}
+
+fn squared_distance(p: Point, q: Point) -> Fraction {
+  (x, y) = (p.x().sub(q.x()), p.y().sub(q.y()))
+  x.mul(x).add(y.mul(y))
+}
+
+pub fn miss(target: Point, expected: Point) -> Miss {
+  offset = Point(target.x().sub(expected.x()), target.y().sub(expected.y()))
+  Miss { expected, offset, squared_length: squared_distance(target, expected) }
+}
+
+// Whether a check has to list the one finding before the other.
+pub fn is_listed_before(one: Finding, other: Finding, landmarks: [Landmark]) -> Bool {
+  (first, second) = (rank(one, landmarks), rank(other, landmarks))
+  difference = List.filled_by(first.size, i => first[i].compare(second[i])).first_where(n => n != 0)
+  difference == -1
+}
+
+fn rank(finding: Finding, landmarks: [Landmark]) -> List<Fraction> {
+  Landmark { source, target } = landmarks[finding.index]
+  shortness = Fraction(0).sub(finding.miss?.squared_length else Fraction(-1))
+  [shortness, source.x(), source.y(), target.x(), target.y(), Fraction(finding.index)]
 }

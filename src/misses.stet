@@ -1,0 +1,79 @@
+// Checks landmarks against each other, by how far each is from where the others would put it.
+
+import arrays
+import ./delaunay
+import ./fraction { Fraction }
+import ./frame { Landmark }
+import ./framing { Framing }
+import ./point { Point }
+import ./sheet { Sheet }
+import ./surround { face_around }
+import ./triangle { Triangle, carry }
+
+// `offset` is the landmark's target minus the expected one.
+pub data Miss { expected: Point, offset: Point, squared_length: Fraction }
+
+// What a check found about the landmark with this index. It has no miss if it has no expected
+// target.
+pub data Finding { index: Size, miss: Miss? }
+
+// Returns a finding for each landmark, with the longest miss first and those with none last.
+pub fn check_landmarks(framing: Framing, landmarks: [Landmark]) -> List<Finding> {
+  expected = expected_targets(framing, landmarks)
+  var findings = List.filled_by(landmarks.size, index => {
+    pair = landmarks[index]
+    Finding { index, miss: expected.get(pair.source).map(place => Miss(pair.target, place)) }
+  })
+
+  // The sort is stable, so copies of a landmark stay in the order of their indexes.
+  findings.sort_with((a, b) => comes_before(a, b, landmarks))
+  findings
+}
+
+fn Miss.new(target: Point, expected: Point) -> Miss {
+  (x, y) = (target.x().sub(expected.x()), target.y().sub(expected.y()))
+  Miss { expected, offset: Point(x, y), squared_length: x.mul(x).add(y.mul(y)) }
+}
+
+fn comes_before(a: Finding, b: Finding, landmarks: [Landmark]) -> Bool {
+  order = match (a.miss, b.miss) {
+    (some(one), some(other)) => one.squared_length.compare(other.squared_length)
+    (some(_), none) => 1
+    (none, some(_)) => -1
+    (none, none) => 0
+  }
+
+  if order != 0 { return order > 0 }
+  (one, other) = (landmarks[a.index], landmarks[b.index])
+  if one.source != other.source { return one.source.precedes(other.source) }
+  one.target.precedes(other.target)
+}
+
+// Returns where the landmarks with other sources would put each source, if anywhere.
+fn expected_targets(framing: Framing, landmarks: [Landmark]) -> Map<Point, Point> {
+  outline = framing.outline()
+  inside = Set.of(landmarks).keys().filter(pair => outline.holds(pair.source))
+  by_source = inside.group_by(pair => pair.source)
+  vertices =
+    inside.filter(pair => by_source[pair.source].size == 1 and not outline.corners.has(pair.source))
+  sheet = Sheet(outline, vertices.map(pair => pair.source))
+  mesh = delaunay.triangulate(sheet)
+
+  var expected = Map<Point, Point>()
+  for source, _ in by_source {
+    :frame(frame) = framing
+    partners = frame.target.corners
+    expected[source] = if outline.corners.find(source) is some(corner) {
+      partners[corner]
+    } else {
+      face = face_around(mesh, sheet, source)
+      [a, b, c] = arrays.map([face.a, face.b, face.c], vertex => {
+        partners.get(vertex) else vertices[vertex - partners.size].target
+      })
+
+      carry(source, sheet.triangle(face), Triangle { a, b, c })
+    }
+  }
+
+  expected
+}

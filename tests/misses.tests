@@ -1,0 +1,123 @@
+// Checking landmarks against each other.
+
+import random
+import rubbersheet {
+  Finding, Frame, Framing, Landmark, Miss, Point, Refusal, Warp, check_landmarks,
+}
+import ./model
+import ./scenes { landmark, pinned_square }
+import ./surveys { careless, disputed, one_moved_to }
+
+fn check_in_square(side: Int, landmarks: [Landmark]) -> List<Finding> {
+  check_landmarks(:frame(pinned_square(side)), landmarks)
+}
+
+// Prints each finding's index, and this part of its miss.
+fn listed(findings: [Finding], part: fn(Miss) -> Text) -> Text {
+  findings.map(finding => "{finding.index}: {finding.miss.map(part) else "none"}").join(", ")
+}
+
+fn expected(findings: [Finding]) -> Text { listed(findings, miss => "{miss.expected}") }
+fn offsets(findings: [Finding]) -> Text { listed(findings, miss => "{miss.offset}") }
+fn lengths(findings: [Finding]) -> Text { listed(findings, miss => "{miss.squared_length}") }
+
+test "each landmark is expected where the other would put it" {
+  findings = check_in_square(12, [landmark(6, 2, 7, 1), landmark(6, 6, 8, 4)])
+  expect expected(findings) == "1: (33/5, 27/5), 0: (20/3, 4/3)"
+  expect offsets(findings) == "1: (7/5, -7/5), 0: (1/3, -1/3)"
+  expect lengths(findings) == "1: 98/25, 0: 2/9"
+}
+
+test "a mistake has the longest miss, and its neighbors come next" {
+  expect lengths(check_in_square(100, one_moved_to(56, 58))) == "2: 100, 0: 36, 1: 36, 4: 25, 3: 16"
+}
+
+test "landmarks that would fold the sheet can be checked" {
+  landmarks = one_moved_to(50, 10)
+  expect Warp(pinned_square(100), landmarks) fails Refusal {
+    reason: :fold,
+    landmarks: [0, 1, 2, 4],
+  }
+
+  expect offsets(check_in_square(100, landmarks))
+    == "2: (0, -40), 0: (0, 24), 1: (0, 24), 4: (0, 20), 3: (0, 16)"
+}
+
+test "a disputed source is skipped, and one outside the frame has no miss" {
+  expect offsets(check_in_square(12, disputed()))
+    == "0: (3, 0), 3: (3, 0), 2: (1, 0), 4: (0, 0), 1: none"
+}
+
+test "of two equal misses, the one with the smaller source is first" {
+  findings = check_in_square(12, [landmark(9, 6, 8, 6), landmark(3, 6, 4, 6)])
+  expect offsets(findings) == "1: (4/3, 0), 0: (-4/3, 0)"
+}
+
+expect check_in_square(12, []) == []
+
+test "a lone landmark is expected where the frame's own warp sends it" {
+  // The corners share a circle, and it matters which diagonal is used.
+  frame = Frame(pinned_square(12).corners()[..3] + [landmark(0, 12, -3, 20)])
+  source = Point.at(each(0, 3, 9, 12), each(0, 4, 8, 12))
+  [only] = check_landmarks(:frame(frame), [Landmark { source, target: source }]) else panic("one")
+  expect only.miss?.expected == Warp(frame, []).forward(source)
+}
+
+test "a check is the model's" (seed: Int) {
+  (scene, landmarks) = careless(seed)
+  findings = check_landmarks(:frame(scene.frame()), landmarks)
+  expect findings.map(finding => finding.index).sorted() == List.filled_by(landmarks.size, i => i)
+  for i, finding in findings {
+    expect i == 0 or model.is_listed_before(findings[i - 1], finding, landmarks)
+    pair = landmarks[finding.index]
+    allowed = model.expected_targets(scene.frame().corners(), landmarks, pair.source)
+    if finding.miss is some(miss) {
+      expect allowed.has(miss.expected) and miss == model.miss(pair.target, miss.expected)
+    } else {
+      expect allowed.is_empty()
+    }
+  }
+}
+
+fn expected_of(framing: Framing, landmarks: [Landmark], index: Size) -> Point? {
+  finding = check_landmarks(framing, landmarks).first_where(each => each.index == index)
+  (finding else panic("each landmark is listed")).miss?.expected
+}
+
+test "a landmark's own target never affects its expected target" (seed: Int) {
+  (scene, landmarks) = careless(seed)
+  framing = Framing.frame(scene.frame())
+  for i, pair in landmarks {
+    // Moving one of two copies starts a dispute, and so takes their source out of the mesh.
+    moved = Landmark { ..pair, target: Point.at(-7, 99) }
+    before = expected_of(framing, landmarks, i)
+    expect expected_of(framing, landmarks[..i] + [moved] + landmarks[i + 1..], i) == before
+    expect expected_of(framing, landmarks + [moved], i) == before
+  }
+}
+
+test "the order of the landmarks changes no miss" (seed: Int) {
+  (scene, landmarks) = careless(seed)
+  framing = Framing.frame(scene.frame())
+  var shuffled = copy landmarks, rng = random.new(seed)
+  rng.shuffle(edit shuffled)
+  expect check_landmarks(framing, shuffled).map(finding => (shuffled[finding.index], finding.miss))
+    == check_landmarks(framing, landmarks).map(finding => (landmarks[finding.index], finding.miss))
+}
+
+test "a landmark is expected where the warp of the others sends it" (seed: Int) {
+  // On so fine a grid, no four of these points share a circle.
+  var rng = random.new(seed)
+  side = 1_000_000_000
+  landmarks = List.filled_by(20, _ => {
+    (x, y) = (rng.between(1_000, side - 1_000), rng.between(1_000, side - 1_000))
+    landmark(x, y, x + rng.between(-9, 9), y + rng.between(-9, 9))
+  })
+
+  frame = pinned_square(side)
+  for finding in check_landmarks(:frame(frame), landmarks) {
+    source = landmarks[finding.index].source
+    warp = Warp(frame, landmarks.filter(pair => pair.source != source))
+    expect finding.miss?.expected == warp.forward(source)
+  }
+}
