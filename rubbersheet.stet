@@ -33,6 +33,6 @@ pub fn rectangle(corner: Point, opposite: Point) -> List<Point> {
 
 // Says how far each landmark's target is from where the landmarks with other sources would put it,
 // with the longest miss first. It works even on landmarks that a Warp would refuse.
-pub fn check_landmarks(within: Framing, landmarks: [Landmark]) -> List<Finding> {
+pub fn check_landmarks(within: Framing, landmarks: [Landmark]) -> List<Finding> fails FrameError {
   misses.check_landmarks(within, landmarks)
 }

@@ -102,7 +102,26 @@ pub fn Frame.fitted(corners: [Point], landmarks: [Landmark]) -> Frame fails Fram
     }
   }
 
-  fit = sums_of(landmarks).fit() else fail :no_fit
+  Frame.from_sums(corners, sums_of(landmarks), landmarks)
+}
+
+// The same as `fitted`, given the landmarks' sums. Of the landmarks themselves, it only needs those
+// that are on corners.
+internal fn Frame.from_sums(corners: [Point], sums: Sums, landmarks: [Landmark]) -> Frame
+    fails FrameError {
+  claim if succeeds {
+    every p: Point { result.source.corners.has(p) == corners.has(p) }
+  }
+
+  claim if succeeds {
+    every landmark in landmarks {
+      if corners.has(landmark.source) and is_undisputed(landmarks, landmark) {
+        result.has_corner(landmark)
+      }
+    }
+  }
+
+  fit = sums.fit() else fail :no_fit
 
   // An affine transform keeps a polygon convex, unless it flattens everything onto one line. That's
   // no fit, even if landmarks would give every corner a better partner.

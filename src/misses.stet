@@ -3,8 +3,8 @@
 import arrays
 import ./delaunay
 import ./fraction { Fraction }
-import ./frame { Landmark }
-import ./framing { Framing }
+import ./frame { FrameError, Landmark }
+import ./framing { Framer, Framing }
 import ./point { Point }
 import ./sheet { Sheet }
 import ./surround { face_around }
@@ -18,7 +18,7 @@ pub data Miss { expected: Point, offset: Point, squared_length: Fraction }
 pub data Finding { index: Size, miss: Miss? }
 
 // Returns a finding for each landmark, with the longest miss first and those with none last.
-pub fn check_landmarks(framing: Framing, landmarks: [Landmark]) -> List<Finding> {
+pub fn check_landmarks(framing: Framing, landmarks: [Landmark]) -> List<Finding> fails FrameError {
   expected = expected_targets(framing, landmarks)
   var findings = List.filled_by(landmarks.size, index => {
     pair = landmarks[index]
@@ -50,7 +50,7 @@ fn comes_before(a: Finding, b: Finding, landmarks: [Landmark]) -> Bool {
 }
 
 // Returns where the landmarks with other sources would put each source, if anywhere.
-fn expected_targets(framing: Framing, landmarks: [Landmark]) -> Map<Point, Point> {
+fn expected_targets(framing: Framing, landmarks: [Landmark]) -> Map<Point, Point> fails FrameError {
   outline = framing.outline()
   inside = Set.of(landmarks).keys().filter(pair => outline.holds(pair.source))
   by_source = inside.group_by(pair => pair.source)
@@ -58,10 +58,13 @@ fn expected_targets(framing: Framing, landmarks: [Landmark]) -> Map<Point, Point
     inside.filter(pair => by_source[pair.source].size == 1 and not outline.corners.has(pair.source))
   sheet = Sheet(outline, vertices.map(pair => pair.source))
   mesh = delaunay.triangulate(sheet)
+  framer = Framer(framing, inside)
 
   var expected = Map<Point, Point>()
-  for source, _ in by_source {
-    :frame(frame) = framing
+  for source, pairs in by_source {
+    frame = framer.frame_without(pairs) else continue
+
+    // Every frame lists its corners in one order, so these line up with the sheet's first vertices.
     partners = frame.target.corners
     expected[source] = if outline.corners.find(source) is some(corner) {
       partners[corner]

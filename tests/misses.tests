@@ -5,8 +5,8 @@ import rubbersheet {
   Finding, Frame, Framing, Landmark, Miss, Point, Refusal, Warp, check_landmarks,
 }
 import ./model
-import ./scenes { landmark, pinned_square }
-import ./surveys { careless, disputed, one_moved_to }
+import ./scenes { landmark, pinned_square, points }
+import ./surveys { careless, dented, disputed, just_three, mistyped, one_moved_to, square }
 
 fn check_in_square(side: Int, landmarks: [Landmark]) -> List<Finding> {
   check_landmarks(:frame(pinned_square(side)), landmarks)
@@ -55,6 +55,35 @@ test "of two equal misses, the one with the smaller source is first" {
 
 expect check_in_square(12, []) == []
 
+test "a mistake doesn't drag the frame that it's checked in" {
+  landmarks = mistyped()
+  expect Warp(Frame.fitted(square(100), landmarks), landmarks) fails Refusal {
+    reason: :outside_frame,
+    landmarks: [0, 1, 2, 3, 4, 5],
+  }
+
+  findings = check_landmarks(:corners(square(100)), landmarks)
+  expect findings.map(finding => finding.index) == [4, 0, 1, 5, 3, 2]
+  expect expected([findings[0], findings[3]]) == "4: (1100, 1920), 5: (3575, 1860)"
+}
+
+test "a landmark on a corner is expected where the others' fit puts it" {
+  outline = square(12) + square(12)[..each(0, 1)]
+  expect expected(check_landmarks(:corners(outline), dented()))
+    == "2: (12, 12), 3: (-80/11, 72/11), 1: (36/5, -18/5), 0: none, 4: none"
+}
+
+test "a landmark that the fit can't do without has no miss" {
+  expect expected(check_landmarks(:corners(square(12)), just_three()))
+    == "0: none, 2: none, 1: none"
+  expect expected(check_landmarks(:corners(square(12)), just_three()[..2])) == "0: none, 1: none"
+}
+
+test "corners that aren't convex fail, however few the landmarks are" {
+  corners = points([(0, 0), (12, 0), (4, 4), (0, 12)])[..each(0, 2, 4)]
+  expect check_landmarks(:corners(corners), dented()[..each(0, 2, 5)]) fails :source_not_convex
+}
+
 test "a lone landmark is expected where the frame's own warp sends it" {
   // The corners share a circle, and it matters which diagonal is used.
   frame = Frame(pinned_square(12).corners()[..3] + [landmark(0, 12, -3, 20)])
@@ -64,13 +93,13 @@ test "a lone landmark is expected where the frame's own warp sends it" {
 }
 
 test "a check is the model's" (seed: Int) {
-  (scene, landmarks) = careless(seed)
-  findings = check_landmarks(:frame(scene.frame()), landmarks)
+  (framing, landmarks) = careless(seed)
+  findings = check_landmarks(framing, landmarks)
   expect findings.map(finding => finding.index).sorted() == List.filled_by(landmarks.size, i => i)
   for i, finding in findings {
     expect i == 0 or model.is_listed_before(findings[i - 1], finding, landmarks)
     pair = landmarks[finding.index]
-    allowed = model.expected_targets(scene.frame().corners(), landmarks, pair.source)
+    allowed = model.expected_targets(framing, landmarks, pair.source)
     if finding.miss is some(miss) {
       expect allowed.has(miss.expected) and miss == model.miss(pair.target, miss.expected)
     } else {
@@ -85,8 +114,7 @@ fn expected_of(framing: Framing, landmarks: [Landmark], index: Size) -> Point? {
 }
 
 test "a landmark's own target never affects its expected target" (seed: Int) {
-  (scene, landmarks) = careless(seed)
-  framing = Framing.frame(scene.frame())
+  (framing, landmarks) = careless(seed)
   for i, pair in landmarks {
     // Moving one of two copies starts a dispute, and so takes their source out of the mesh.
     moved = Landmark { ..pair, target: Point.at(-7, 99) }
@@ -97,8 +125,7 @@ test "a landmark's own target never affects its expected target" (seed: Int) {
 }
 
 test "the order of the landmarks changes no miss" (seed: Int) {
-  (scene, landmarks) = careless(seed)
-  framing = Framing.frame(scene.frame())
+  (framing, landmarks) = careless(seed)
   var shuffled = copy landmarks, rng = random.new(seed)
   rng.shuffle(edit shuffled)
   expect check_landmarks(framing, shuffled).map(finding => (shuffled[finding.index], finding.miss))
@@ -114,10 +141,12 @@ test "a landmark is expected where the warp of the others sends it" (seed: Int) 
     landmark(x, y, x + rng.between(-9, 9), y + rng.between(-9, 9))
   })
 
-  frame = pinned_square(side)
-  for finding in check_landmarks(:frame(frame), landmarks) {
+  is_fitted = each(false, true)
+  framing: Framing = if is_fitted { :corners(square(side)) } else { :frame(pinned_square(side)) }
+  for finding in check_landmarks(framing, landmarks) {
     source = landmarks[finding.index].source
-    warp = Warp(frame, landmarks.filter(pair => pair.source != source))
-    expect finding.miss?.expected == warp.forward(source)
+    others = landmarks.filter(pair => pair.source != source)
+    frame = if is_fitted { Frame.fitted(square(side), others) } else { pinned_square(side) }
+    expect finding.miss?.expected == Warp(frame, others).forward(source)
   }
 }

@@ -1,7 +1,9 @@
 // A slow, plain account of a warp, from its list of pieces. It works in fractions, searches every
 // piece, and uses none of the package's geometry.
 
-import rubbersheet { Finding, Fraction, FrameError, Landmark, Miss, Piece, Point, Reason, Refusal }
+import rubbersheet {
+  Finding, Fraction, FrameError, Framing, Landmark, Miss, Piece, Point, Reason, Refusal,
+}
 
 // Twice the signed area of a triangle.
 pub fn area(a: Point, b: Point, c: Point) -> Fraction {
@@ -216,12 +218,24 @@ fn is_convex(polygon: [Point]) -> Bool {
   sides.size == 1 and not sides.has(0)
 }
 
-// Returns every target that a check could expect for a source, in a frame with these corners. There
-// are several only where points share a circle.
-pub fn expected_targets(corners: [Landmark], landmarks: [Landmark], source: Point) -> List<Point> {
-  outline = corners.map(pair => pair.source)
-  var vertices = copy corners
-  for pair in others(outline, landmarks, source) {
+pub fn outline_of(framing: Framing) -> List<Point> {
+  match framing {
+    :frame(frame) => frame.corners().map(pair => pair.source)
+    :corners(corners) => corners
+  }
+}
+
+// Returns every target that a check could expect for a source. There are several only where points
+// share a circle.
+pub fn expected_targets(framing: Framing, landmarks: [Landmark], source: Point) -> List<Point> {
+  outline = outline_of(framing)
+  others = landmarks.filter(pair => pair.source != source and holds(outline, pair.source))
+  var vertices = match framing {
+    :frame(frame) => frame.corners()
+    :corners(_) => fitted(outline, others) catch _ { return [] }
+  }
+
+  for pair in others {
     is_disputed = landmarks.any(other => other.source == pair.source and other != pair)
     if not is_disputed and not outline.has(pair.source) { vertices.push_unique(pair) }
   }
@@ -237,11 +251,6 @@ pub fn expected_targets(corners: [Landmark], landmarks: [Landmark], source: Poin
   }
 
   images(pieces, source)
-}
-
-// Returns the landmarks that have a say in where a source is expected.
-pub fn others(outline: [Point], landmarks: [Landmark], source: Point) -> List<Landmark> {
-  landmarks.filter(pair => pair.source != source and holds(outline, pair.source))
 }
 
 // Whether the piece's sources have a circle, and no vertex is nearer to its center than they are.

@@ -1,12 +1,12 @@
 // Landmarks with mistakes among them, to be checked and weeded.
 
 import random
-import rubbersheet { Fraction, Landmark, Point }
+import rubbersheet { Framing, Landmark, Point, rectangle }
 import ./scenes { Scene, landmark }
 
-// Returns a scene whose landmarks are as careless as can be. Some are repeated, share a source or a
-// target, sit on a corner, or are outside the frame.
-pub fn careless(seed: Int) -> (Scene, List<Landmark>) {
+// Returns a frame or its corners, and landmarks that are as careless as can be. Some are repeated,
+// share a source or a target, sit on a corner, or are outside the frame.
+pub fn careless(seed: Int) -> (Framing, List<Landmark>) {
   scene = Scene.crowded(seed)
   var rng = random.new(seed), landmarks = copy scene.landmarks().first_items(rng.below(8))
   for _ in 0..rng.below(5) {
@@ -24,8 +24,15 @@ pub fn careless(seed: Int) -> (Scene, List<Landmark>) {
   }
 
   rng.shuffle(edit landmarks)
-  (scene, landmarks)
+  if rng.below(2) == 0 { return (:frame(scene.frame()), landmarks) }
+
+  // The corners may start anywhere, and run either way.
+  (corners, start) = (scene.shape.corners(), rng.below(3))
+  rotated = corners[start..] + corners[..start]
+  (:corners(if rng.below(2) == 0 { rotated } else { rotated.reversed() }), landmarks)
 }
+
+pub fn square(side: Int) -> List<Point> { rectangle(Point.at(0, 0), Point.at(side, side)) }
 
 // Five landmarks in square 100, of which only the third moves.
 pub fn one_moved_to(x: Int, y: Int) -> List<Landmark> {
@@ -47,4 +54,32 @@ pub fn disputed() -> List<Landmark> {
     landmark(6, 6, 9, 6),
     landmark(6, 2, 6, 2),
   ]
+}
+
+// In square 100, the fifth has a 0 too many.
+pub fn mistyped() -> List<Landmark> {
+  [
+    landmark(20, 20, 1040, 1960),
+    landmark(80, 20, 1160, 1960),
+    landmark(80, 80, 1160, 1840),
+    landmark(20, 80, 1040, 1840),
+    landmark(50, 40, 11000, 1920),
+    landmark(50, 70, 1100, 1860),
+  ]
+}
+
+// The third pushes a corner of square 12 inward.
+pub fn dented() -> List<Landmark> {
+  [
+    landmark(0, 0, 0, 0),
+    landmark(12, 0, 12, 0),
+    landmark(12, 12, 4, 6),
+    landmark(0, 12, 0, 12),
+    landmark(6, 3, 6, 3),
+  ]
+}
+
+// A fit to square 12 needs every one of these.
+pub fn just_three() -> List<Landmark> {
+  [landmark(2, 2, 2, 2), landmark(10, 2, 10, 2), landmark(6, 10, 6, 11)]
 }
