@@ -11,6 +11,7 @@ import ./src/misses
 import ./src/point
 import ./src/refusal
 import ./src/warp
+import ./src/weed
 
 pub type Fraction = fraction.Fraction
 pub type Point = point.Point
@@ -25,6 +26,10 @@ pub type Reason = refusal.Reason
 pub type Framing = framing.Framing
 pub type Finding = misses.Finding
 pub type Miss = misses.Miss
+pub type Weeded = weed.Weeded
+pub type Dropped = weed.Dropped
+pub type DropReason = weed.DropReason
+pub type NegativeTolerance = weed.NegativeTolerance
 
 // Returns the four corners of the upright rectangle that has these two as opposite corners.
 pub fn rectangle(corner: Point, opposite: Point) -> List<Point> {
@@ -35,4 +40,11 @@ pub fn rectangle(corner: Point, opposite: Point) -> List<Point> {
 // with the longest miss first. It works even on landmarks that a Warp would refuse.
 pub fn check_landmarks(within: Framing, landmarks: [Landmark]) -> List<Finding> fails FrameError {
   misses.check_landmarks(within, landmarks)
+}
+
+// Drops landmarks, the worst first, until none misses by more than the tolerance and the rest make
+// a warp. The tolerance is a distance on the target.
+pub fn weed_landmarks(within: Framing, landmarks: [Landmark], tolerance: Fraction) -> Weeded
+    fails NegativeTolerance | FrameError {
+  weed.weed_landmarks(within, landmarks, tolerance)
 }

@@ -16,6 +16,13 @@ internal fn Framing.outline(self) -> Outline fails FrameError {
   }
 }
 
+internal fn Framing.frame_for(self, landmarks: [Landmark]) -> Frame fails FrameError {
+  match self {
+    :frame(given) => given
+    :corners(points) => Frame.fitted(points, landmarks)
+  }
+}
+
 // Makes the frame for all of some landmarks but those with one source, without visiting the rest.
 pub type Framer = given(Frame) | fitting(Fitting)
 
