@@ -1,8 +1,11 @@
-// Builds large warps in awkward layouts, checks them, and prints how long each part took. The one
-// optional argument is the number of landmarks.
+// Builds large warps in awkward layouts, checks them, and prints how long each part took. Then it
+// checks and weeds their landmarks. The one optional argument is the number of landmarks.
 
+import arrays
 import random
-import rubbersheet { Fraction, Frame, Landmark, Point, Warp, rectangle }
+import rubbersheet {
+  Fraction, Frame, Framing, Landmark, Point, Warp, check_landmarks, rectangle, weed_landmarks,
+}
 
 const side = 1_000_000_000
 
@@ -105,6 +108,48 @@ fn check_scrambled(count: Size) {
   if named < count / 2 { panic("only {named} scrambled landmarks were named") }
 }
 
+// Moves every `step`th target a tenth of the way across the map, toward its middle.
+fn mistyped(take landmarks: List<Landmark>, step: Size) -> List<Landmark> {
+  for i in 0..landmarks.size by step {
+    target = landmarks[i].target
+    slip = if landmarks[i].source.x().compare(Fraction(side / 2)) < 0 { 300_000 } else { -300_000 }
+    landmarks[i].target = Point(target.x().add(Fraction(slip)), target.y())
+  }
+
+  landmarks
+}
+
+// Gives every number all the digits of a float.
+fn as_floats(landmarks: [Landmark]) -> List<Landmark> {
+  landmarks.map(pair => Landmark { source: blurred(pair.source), target: blurred(pair.target) })
+}
+
+fn blurred(p: Point) -> Point {
+  [x, y] = arrays.map([p.x(), p.y()], n => {
+    float = n.to_float() else panic("it's small")
+    Fraction.from_float(float + 0.1) else panic("it's finite")
+  })
+
+  Point(x, y)
+}
+
+// The first landmark is mistyped, and has to be listed first.
+fn find_mistake(name: Str, framing: Framing, landmarks: [Landmark]) {
+  given = mistyped(landmarks, landmarks.size)
+  findings = timed("{name}, checking", () => check_landmarks(framing, given))
+  if findings.size != given.size or findings[0].index != 0 { panic("the mistake isn't first") }
+}
+
+// One landmark in 50 is mistyped, and just those have to go.
+fn weed_mistakes(name: Str, framing: Framing, landmarks: [Landmark]) {
+  given = mistyped(landmarks, 50)
+  weeded = timed("{name}, weeding", () => weed_landmarks(framing, given, Fraction(100_000)))
+  dropped = weeded.dropped.map(gone => gone.index).sorted()
+  if dropped != List<Size>.filled_by(given.size.ceil_div(50), i => 50 * i) {
+    panic("the landmarks that were dropped are {dropped}")
+  }
+}
+
 fn main() {
   count = match Env.args() {
     [] => 10_000
@@ -123,4 +168,16 @@ fn main() {
   check("road", frame(), road(count))
   check("turned road", frame(), turned_road(count))
   check_scrambled(count)
+
+  find_mistake("scattered", :frame(frame()), scattered(count))
+  find_mistake("fitted", :corners(margin), scattered(count))
+  find_mistake("fitted to its corners", :corners(outline), surveyed)
+  find_mistake("fitted to floats", :corners(margin), as_floats(scattered(count)))
+  find_mistake("grid", :frame(frame()), grid(count))
+  find_mistake("beside a road", :frame(frame()), [bulged(side / 2, side / 2)] + road(count))
+
+  // Weeding checks every landmark again after each drop, so its size doesn't follow the argument.
+  weed_mistakes("scattered", :frame(frame()), scattered(1_000))
+  weed_mistakes("fitted", :corners(margin), scattered(1_000))
+  weed_mistakes("fitted to floats", :corners(margin), as_floats(scattered(1_000)))
 }
