@@ -19,6 +19,19 @@ pub data Finding { index: Size, miss: Miss? }
 
 // Returns a finding for each landmark, with the longest miss first and those with none last.
 pub fn check_landmarks(framing: Framing, landmarks: [Landmark]) -> List<Finding> fails FrameError {
+  claim if succeeds {
+    every index: Size {
+      result.count(finding => finding.index == index) == Int(index < landmarks.size)
+    }
+  }
+
+  claim if succeeds {
+    every finding in result {
+      finding.index < landmarks.size
+        and if finding.miss is some(miss) { miss.is_exact(landmarks[finding.index].target) }
+    }
+  }
+
   expected = expected_targets(framing, landmarks)
   var findings = List.filled_by(landmarks.size, index => {
     pair = landmarks[index]
@@ -31,8 +44,14 @@ pub fn check_landmarks(framing: Framing, landmarks: [Landmark]) -> List<Finding>
 }
 
 fn Miss.new(target: Point, expected: Point) -> Miss {
-  (x, y) = (target.x().sub(expected.x()), target.y().sub(expected.y()))
-  Miss { expected, offset: Point(x, y), squared_length: x.mul(x).add(y.mul(y)) }
+  claim result.expected == expected and result.is_exact(target)
+
+  offset = target.minus(expected)
+  Miss { expected, offset, squared_length: offset.squared_length() }
+}
+
+spec fn Miss.is_exact(self, target: Point) -> Bool {
+  @offset.is_step(@expected, target) and @offset.has_squared_length(@squared_length)
 }
 
 fn comes_before(a: Finding, b: Finding, landmarks: [Landmark]) -> Bool {

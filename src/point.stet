@@ -88,6 +88,38 @@ internal fn Point.is_below(self, other: Point) -> Bool {
   @scaled_y.mul(other.scale).compare(other.scaled_y.mul(@scale)) < 0
 }
 
+// Returns the step from `start` to this point.
+internal fn Point.minus(self, start: Point) -> Point {
+  claim result.is_step(start, self)
+
+  Point.ratio(
+    @scaled_x.mul(start.scale).sub(start.scaled_x.mul(@scale)),
+    @scaled_y.mul(start.scale).sub(start.scaled_y.mul(@scale)),
+    @scale.mul(start.scale),
+  )
+}
+
+// Whether adding this point to `start` gives `end`.
+internal spec fn Point.is_step(self, start: Point, end: Point) -> Bool {
+  end.is_ratio(
+    start.scaled_x.value() * @scale.value() + @scaled_x.value() * start.scale.value(),
+    start.scaled_y.value() * @scale.value() + @scaled_y.value() * start.scale.value(),
+    start.scale.value() * @scale.value(),
+  )
+}
+
+// Returns the square of the distance from the origin.
+internal fn Point.squared_length(self) -> Fraction {
+  claim @has_squared_length(result)
+
+  Fraction.ratio(@scaled_x.mul(@scaled_x).add(@scaled_y.mul(@scaled_y)), @scale.mul(@scale))
+}
+
+internal spec fn Point.has_squared_length(self, square: Fraction) -> Bool {
+  (x, y, scale) = (@scaled_x.value(), @scaled_y.value(), @scale.value())
+  square.is_ratio(x * x + y * y, scale * scale)
+}
+
 // Twice the area of the triangle a, b, c, times the scales of the three points. It's positive if
 // they run counterclockwise, taking y to point up, and negative if they run clockwise.
 pub spec fn area(a: Point, b: Point, c: Point) -> Int {

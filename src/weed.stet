@@ -4,7 +4,7 @@ import ./fraction { Fraction }
 import ./frame { Frame, FrameError, Landmark }
 import ./framing { Framing }
 import ./misses { Finding, Miss, check_landmarks }
-import ./refusal { Reason, indexes_of }
+import ./refusal { Reason }
 import ./warp { Warp }
 
 // `kept` has indexes in rising order, and `dropped` is in the order that the landmarks went.
@@ -24,25 +24,52 @@ pub NegativeTolerance is Shown {
 
 pub fn weed_landmarks(framing: Framing, landmarks: [Landmark], tolerance: Fraction) -> Weeded
     fails NegativeTolerance | FrameError {
-  if tolerance.numerator.sign() < 0 { fail NegativeTolerance {} }
+  claim (fails NegativeTolerance) == (tolerance.numerator.value() < 0)
+  claim if succeeds { is_split(landmarks.size, result.kept, result.dropped) }
+  claim if succeeds {
+    survivors = pick(landmarks, result.kept)
+    identical(result.frame, framing.frame_for(survivors))
+      and identical(result.warp, Warp(result.frame, survivors))
+      and check_landmarks(framing, survivors).all(finding => is_within(finding, tolerance))
+  }
+
+  if tolerance.compare(Fraction(0)) < 0 { fail NegativeTolerance {} }
   outline = framing.outline()
-  is_inside = landmarks.map(pair => outline.holds(pair.source))
-  var kept = indexes_of(is_inside)
-  var dropped = indexes_of(is_inside.map(flag => not flag))
-    .map(index => Dropped { index, reason: :outside_frame, miss: none })
+  var kept = List<Size>.filled_by(landmarks.size, index => index), dropped = List<Dropped>()
+  is_outside = landmarks.map(pair => not outline.holds(pair.source))
+  drop(edit kept, edit dropped, is_outside, :outside_frame, none)
 
   loop {
-    remaining = kept.map(index => landmarks[index])
+    invariant is_split(landmarks.size, kept, dropped)
+
+    remaining = pick(landmarks, kept)
     match judge(framing, remaining, tolerance) {
       :accept(warp, frame) => return Weeded { warp, frame, kept, dropped }
       :drop(finding, reason) => {
-        culprit = remaining[finding.index]
-        copies = kept.filter(index => landmarks[index] == culprit)
-        dropped.append(copies.map(index => Dropped { index, reason, miss: finding.miss }))
-        kept.retain(index => landmarks[index] != culprit)
+        is_copy = landmarks.map(pair => pair == remaining[finding.index])
+        drop(edit kept, edit dropped, is_copy, reason, finding.miss)
       }
     }
   }
+}
+
+// Drops each kept index whose flag is set, in rising order.
+fn drop(
+  edit kept: List<Size>,
+  edit dropped: List<Dropped>,
+  flags: [Bool],
+  reason: DropReason,
+  miss: Miss?,
+) {
+  proved require is_split(flags.size, kept, dropped)
+  claim is_split(flags.size, kept, dropped)
+
+  dropped.append(kept.filter(index => flags[index]).map(index => Dropped { index, reason, miss }))
+  kept.retain(index => not flags[index])
+}
+
+fn pick(landmarks: [Landmark], indexes: [Size]) -> List<Landmark> {
+  indexes.map(index => landmarks[index])
 }
 
 type Verdict = accept(Warp, Frame) | drop(Finding, DropReason)
@@ -50,8 +77,7 @@ type Verdict = accept(Warp, Frame) | drop(Finding, DropReason)
 // Builds the warp, or else picks the landmark that has to go next.
 fn judge(framing: Framing, landmarks: [Landmark], tolerance: Fraction) -> Verdict fails FrameError {
   findings = check_landmarks(framing, landmarks)
-  limit = tolerance.mul(tolerance)
-  if findings.first_where(finding => is_too_far(finding, limit)) is some(worst) {
+  if findings.first_where(finding => is_too_far(finding, tolerance)) is some(worst) {
     return :drop(worst, :too_far)
   }
 
@@ -66,8 +92,10 @@ fn judge(framing: Framing, landmarks: [Landmark], tolerance: Fraction) -> Verdic
   :accept(warp, frame)
 }
 
-fn is_too_far(finding: Finding, squared_tolerance: Fraction) -> Bool {
-  finding.miss is some(miss) and miss.squared_length.compare(squared_tolerance) > 0
+fn is_too_far(finding: Finding, tolerance: Fraction) -> Bool {
+  claim result == not is_within(finding, tolerance)
+
+  finding.miss is some(miss) and miss.squared_length.compare(tolerance.mul(tolerance)) > 0
 }
 
 table drop_reason(reason: Reason) -> DropReason {
@@ -75,4 +103,26 @@ table drop_reason(reason: Reason) -> DropReason {
   :off_edge      => :off_edge
   :clash         => :clash
   :fold          => :fold
+}
+
+// The claims are written in terms of these definitions, which are never compiled.
+
+// Whether each index below `count` is either kept or dropped, once, and the kept ones rise.
+spec fn is_split(count: Int, kept: [Size], dropped: [Dropped]) -> Bool {
+  gone = dropped.map(entry => entry.index)
+  (every index: Size {
+    Int(kept.has(index)) + Int(gone.has(index)) == Int(index < count)
+  })
+    and gone.all_distinct(index => index)
+    and every i in 0..kept.size {
+      every j in 0..i { kept[j] < kept[i] }
+    }
+}
+
+// Whether the finding has no miss, or one that's no longer than the tolerance.
+spec fn is_within(finding: Finding, tolerance: Fraction) -> Bool {
+  miss = finding.miss else return true
+  (top, bottom) = (tolerance.numerator.value(), tolerance.denominator.value())
+  miss.squared_length.numerator.value() * bottom * bottom
+    <= top * top * miss.squared_length.denominator.value()
 }
