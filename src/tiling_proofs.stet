@@ -168,6 +168,8 @@ proof fn probe_is_within_rim(mesh: Mesh, sheet: Sheet, p: Point, face: Face, sid
 
   probe_side(mesh, sheet, p, face, side)
   rim_faces_inward(sheet, side, sheet.points[face.a])
+
+  // No other corner of the face is beyond the rim either.
   rim_faces_inward(sheet, side, sheet.points[face.b])
   rim_faces_inward(sheet, side, sheet.points[face.c])
 }

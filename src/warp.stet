@@ -87,6 +87,7 @@ pub proof fn Warp.is_one_to_one(self, source: Point, target: Point) {
     if @pairs(other, target) { other.coincides(source) }
   }
 
+  // The same face carries the target back to the source.
   image.image_is_mutual(@mesh, @source, source, @target, target)
 
   // The source is in a face, and so within the frame.

@@ -40,6 +40,7 @@ pub fn weed_landmarks(framing: Framing, landmarks: [Landmark], tolerance: Fracti
   drop(edit kept, edit dropped, is_outside, :outside_frame, none)
 
   loop {
+    // Every index is accounted for, whichever round turns out to be the last.
     invariant is_split(landmarks.size, kept, dropped)
 
     remaining = pick(landmarks, kept)
@@ -77,6 +78,8 @@ type Verdict = accept(Warp, Frame) | drop(Finding, DropReason)
 // Builds the warp, or else picks the landmark that has to go next.
 fn judge(framing: Framing, landmarks: [Landmark], tolerance: Fraction) -> Verdict fails FrameError {
   findings = check_landmarks(framing, landmarks)
+
+  // The longest miss is listed first, so if any is too far, that's the one that's found.
   if findings.first_where(finding => is_too_far(finding, tolerance)) is some(worst) {
     return :drop(worst, :too_far)
   }
