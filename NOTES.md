@@ -1,9 +1,7 @@
 # Notes
 
 ## Open questions
-- Do the frame's corners count as sources in "no four sources on a circle"? I took it that they do,
-  since a corner has a source as a landmark does, and rule 9 says so. Where corners and landmarks
-  share a circle, a check may pick other triangles than the warp of the other landmarks would.
+None.
 
 ## What must always hold
 1. Every landmark lands exactly on its partner, in both directions.
@@ -19,8 +17,8 @@
 8. If I get a fitted frame, and my landmarks agree on where one of its corners goes, that is where
    it goes.
 9. A landmark's own target never affects its expected target. If those with other sources give a
-   warp with no flips, and no four of their sources and the corners are on a circle, it's exactly
-   where that warp sends the source.
+   warp with no flips and no four sources on a circle, it's exactly where that warp sends the
+   source. That holds even if the frame's corners share a circle, with each other or with sources.
 10. Weeding gives the very warp that I'd build from the kept landmarks. None of them misses by more
     than the tolerance when I check them again, and each index is either kept or dropped, once.
 11. The order of my landmarks changes no miss, nor which are dropped.
@@ -54,8 +52,8 @@
 - A polyline that's warped there and back keeps the vertices that were added, which are on the
   original line.
 - A number in text is a whole number, a decimal or a ratio, with no exponent and no spaces.
-- Where four or more of a check's points share a circle, its triangles there all meet at the one
-  with the smallest x, and then y. A warp makes its own choice.
+- Where four or more sources share a circle, not counting corners, a check's triangles there all meet
+  at the point on it with the smallest x, and then y. A warp makes its own choice.
 - Weeding drops the landmarks whose source is outside the frame strictly by index, even if that puts
   another between two copies.
 - If the tolerance is negative and the corners aren't convex, weeding fails for the tolerance.

@@ -1,16 +1,46 @@
-// Finds the Delaunay triangle that would hold a point if it weren't a vertex, without building the
-// mesh again.
+// Finds the Delaunay triangle that would hold a point if it weren't a vertex, nearly always without
+// building the mesh again.
 
+import arrays
 import graph
+import ./delaunay { triangulate }
 import ./mesh { Face, Mesh }
 import ./point { Point, circle_side, is_in_circle }
 import ./sheet { Sheet }
+import ./triangle { Triangle }
 
-// Returns a face that holds p, in the Delaunay triangulation of the sheet's other points. Which one
-// depends only on where those points are. The mesh has to be Delaunay, and p has to be within the
-// outline and not one of its corners.
+// Returns a face that holds p, in the Delaunay triangulation of the sheet's other points. Where
+// they share a circle, the choice doesn't depend on whether p is a vertex. The mesh has to be the
+// one that `triangulate` gave, and p has to be within the outline and not one of its corners.
 pub fn face_around(mesh: Mesh, sheet: Sheet, p: Point) -> Face {
   neighbors = neighbors_of(mesh, sheet, p)
+  face = delaunay_face(sheet, neighbors, p)
+  if needs_corner_to_tie(sheet, face, neighbors) { rebuilt_face(mesh, sheet, p) } else { face }
+}
+
+// Whether the face's circle has four or more points on it, but only if the corners are counted.
+fn needs_corner_to_tie(sheet: Sheet, face: Face, neighbors: [Size]) -> Bool {
+  corner_count = sheet.outline.corners.size
+  if neighbors.all(vertex => vertex >= corner_count) { return false }
+  Triangle { a, b, c } = sheet.triangle(face)
+  ring = neighbors.filter(vertex => circle_side(a, b, c, sheet.points[vertex]) == 0)
+  ring.size >= 4 and ring.count(vertex => vertex >= corner_count) < 4
+}
+
+// Such a tie has to go the way that it would in a warp of the other points. That depends on all of
+// them, so this is slow, but only a few points beside the corners can need it.
+fn rebuilt_face(mesh: Mesh, sheet: Sheet, p: Point) -> Face {
+  left_out = sheet.points.find(p) else return sheet.locate(mesh, p)
+  rest =
+    Sheet(sheet.outline, sheet.points[sheet.outline.corners.size..].filter(other => other != p))
+  face = rest.locate(triangulate(rest), p)
+  [a, b, c] = arrays.map([face.a, face.b, face.c], vertex => vertex + Int(vertex >= left_out))
+  Face { a, b, c }
+}
+
+// Returns the triangle of the corners and `neighbors` that holds p, and that none of them intrudes
+// on.
+fn delaunay_face(sheet: Sheet, neighbors: [Size], p: Point) -> Face {
   fan = List.filled_by(sheet.outline.corners.size - 2, i => Face { a: 0, b: i + 1, c: i + 2 })
   var face = fan.first_where(slice => sheet.check_covers(slice, p)) else panic("p is within it")
 

@@ -1,4 +1,3 @@
-import ./delaunay { triangulate }
 import ./frame { rectangle }
 import ./outline { Outline }
 
@@ -20,11 +19,22 @@ fn expect_surrounded(corners: [Point], points: [Point], probes: [Point]) {
     others = sheet.points.filter(other => other != p)
     expect not others.any(other => is_in_circle(t.a, t.b, t.c, other))
 
-    // The face is a slice of the fan from the leftmost point on its circle.
     var ring = others.filter(other => circle_side(t.a, t.b, t.c, other) == 0)
-    ring.sort_with((a, b) => a.precedes(b))
-    far = face.rotations().first_where(side => sheet.points[side.c] == ring[0])
-    expect far is some(side) and ring.all(other => sheet.side(side, other) >= 0)
+    if ring.size >= 4 and ring.count(other => not corners.has(other)) < 4 {
+      // The face is one that the other points' own mesh has.
+      rest = Sheet(outline, others[corners.size..])
+      [a, b, c] =
+        arrays.map([t.a, t.b, t.c], corner => others.find(corner) else panic("it's there"))
+      expect triangulate(rest).has(Face { a, b, c })
+    } else {
+      // Every Delaunay mesh has the edges around the ring, so no choice affects a point on one.
+      rim = face.rotations().filter(side => ring.all(other => sheet.side(side, other) >= 0))
+      if rim.any(side => sheet.side(side, p) == 0) { continue }
+
+      // The face is a slice of the fan from the leftmost point on its circle.
+      ring.sort_with((a, b) => a.precedes(b))
+      expect rim.any(side => sheet.points[side.c] == ring[0])
+    }
   }
 }
 
@@ -49,4 +59,9 @@ test "and around any point inside twelve that share a circle" {
     ring.map(((x, y)) => Point.at(x, y)),
     square.map(((x, y)) => Point.at(x, y)),
   )
+}
+
+test "a point may be on the edge between a tie of four sources and one that needs the corners" {
+  points = [(5, 5), (0, 1), (2, 5), (5, 1), (2, 1), (0, 2)].map(((x, y)) => Point.at(x, y))
+  expect_surrounded(rectangle(Point.at(0, 0), Point.at(6, 6)), points, [Point.at(5, 2)])
 }

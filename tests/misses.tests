@@ -92,6 +92,28 @@ test "a lone landmark is expected where the frame's own warp sends it" {
   expect only.miss?.expected == Warp(frame, []).forward(source)
 }
 
+test "where corners share a circle with landmarks, the check cuts it as the others' warp does" (
+  seed: Int,
+) {
+  // The first two mirror each other, so they share a circle with the corners below and above them.
+  // There are too few others for four sources to share one, and they move too little to need a
+  // flip.
+  var rng = random.new(seed)
+  (x, y) = (100 * rng.between(1, 5), 100 * rng.between(1, 11))
+  sources = [(x, y), (1200 - x, y)]
+    + List.filled_by(rng.between(1, 2), _ => (100 * rng.between(1, 11), 100 * rng.between(1, 11)))
+  landmarks = Set.of(sources)
+    .keys()
+    .map(((a, b)) => landmark(a, b, a + rng.between(-1, 1), b + rng.between(-1, 1)))
+  frame = pinned_square(1200)
+  for i, pair in landmarks {
+    image = Warp(frame, landmarks[..i] + landmarks[i + 1..]).forward(pair.source)
+    rival = Landmark { ..pair, target: Point.at(0, 0) }
+    expect expected_of(:frame(frame), landmarks, i) == image
+    expect expected_of(:frame(frame), landmarks + [rival], i) == image
+  }
+}
+
 test "a check is the model's" (seed: Int) {
   (framing, landmarks) = careless(seed)
   findings = check_landmarks(framing, landmarks)
