@@ -38,6 +38,8 @@ mistyped landmark. Build it with `stet build demo/main.stet -o tmp/demo`, and ru
 | `forward(point)`, `backward(point)` | Maps a point, or fails with `Outside`. |
 | `forward_line(points)`, `backward_line(points)` | Maps a polyline, adding a vertex wherever it crosses between triangles. `Outside` lists every vertex that's outside the frame. |
 | `pieces()` | Lists the triangles, with their corners on both sides. |
+| `check_landmarks(framing, landmarks)` | Says how far each landmark is from where the others would put it. |
+| `weed_landmarks(framing, landmarks, tolerance)` | Drops the bad landmarks, and builds the warp from the rest. |
 
 A frame is a convex polygon on both sides, and includes its edges. Its target may be a mirror image
 of its source, as when y points down in a scan and up in a map. Its list of corners may end with the
@@ -59,16 +61,89 @@ A `Refusal` has the indexes of the offending `landmarks`, and the first of these
 | `:clash` | Those that share a source but not a target, or a target but not a source. |
 | `:fold` | Those at the corners of a triangle that's still inverted or flat. A mistyped landmark is usually listed, with a few of its neighbors. It always is if it's a corner of every triangle that folded before any flip. |
 
+## Checking and weeding
+Every landmark lands exactly, so a mistyped one can bend the map without being refused. These two
+calls look for it. Each takes `:frame(frame)`, or `:corners(points)` to have a frame fitted. Corners
+that aren't convex fail with `:source_not_convex`. Indexes are always those of your own list.
+
+```stet
+import local/rubbersheet {
+  Fraction, Framing, Landmark, Point, check_landmarks, rectangle, weed_landmarks,
+}
+
+fn pair(x: Int, y: Int, east: Int, north: Int) -> Landmark {
+  Landmark { source: Point.at(x, y), target: Point.at(east, north) }
+}
+
+fn main() {
+  framing = Framing.corners(rectangle(Point.at(0, 0), Point.at(100, 100)))
+  landmarks = [
+    pair(20, 20, 1040, 1960),
+    pair(80, 20, 1160, 1960),
+    pair(80, 80, 1160, 1840),
+    pair(20, 80, 1040, 1840),
+    pair(50, 40, 11000, 1920),
+    pair(50, 70, 1100, 1860),
+  ]
+
+  for finding in check_landmarks(framing, landmarks) {
+    miss = finding.miss else continue
+    // The first line is "4 is (9900, 0) from (1100, 1920)".
+    Console.print("{finding.index} is {miss.offset} from {miss.expected}")
+  }
+
+  weeded = weed_landmarks(framing, landmarks, Fraction(5))
+  for gone in weeded.dropped { Console.print("{gone.index}: {gone.reason.name}") }  // 4: too_far
+  Console.print("{weeded.kept}")  // [0, 1, 2, 3, 5]
+  Console.print("{weeded.warp.forward(Point.at(50, 40))}")  // (1100, 1920)
+}
+```
+
+**The longest miss isn't always the mistake,** as when landmarks are few or bad ones are neighbors.
+Weeding can then drop a good landmark and keep a bad one, so look at what it dropped.
+
+`check_landmarks` works even if the warp would be refused. It returns a `Finding` for each landmark,
+with its `index` and its `miss`. A `Miss` has the `expected` target, the `offset` (the target minus
+the expected one) and that offset's `squared_length`. To find the expected target, it
+- leaves out every landmark with that source, and every one whose source is outside the frame,
+- fits the frame to those that remain, if you gave corners, and
+- uses the Delaunay triangle of their sources and the corners that holds the source, with no flips.
+  A source whose landmarks disagree is skipped, but a corner always stays, with its partner in the
+  frame.
+
+The miss is none if the source is outside the frame, or the frame can't be fitted without it. The
+longest miss is first, and those with none are last. Ties go to the smaller source x, and then source
+y, target x, target y and index.
+
+`weed_landmarks` takes a tolerance, which is a distance on the target. A negative one fails with
+`NegativeTolerance`. It first drops each landmark whose source is outside the frame, as
+`:outside_frame`, and then repeats these steps:
+1. It checks those that remain. If the first one's miss is longer than the tolerance, it drops that
+   one as `:too_far` and starts again. A miss that equals the tolerance is fine.
+2. It builds the warp. If you gave corners, it first fits the frame to the remaining landmarks, and
+   fails with the frame's error if that fails.
+3. If the warp is refused, it drops the listed landmark that's first in the check, with the refusal's
+   reason, and starts again.
+
+The copies of a repeated landmark go together, by index. The result has the `warp`, its `frame`, the
+`kept` indexes in rising order, and the `dropped` ones in the order that they went. Each of those has
+its `index`, its `reason` and the `miss` that it had then.
+
 ## Speed
 On one core, 100,000 scattered landmarks build in about 2 seconds and 250 MB, and a point then maps
-in under 10 µs. Refusing 100,000 that were paired at random takes 13 seconds. Three things are slow:
+in under 10 µs. Refusing 100,000 that were paired at random takes 13 seconds. Checking 10,000 takes
+about half a second, and weeding 20 mistakes from 1,000 about one, with a frame or with corners. Four
+things are slow:
 - **Long, thin triangles.** Mapping a point then takes time in proportion to the landmarks: 5 to
   12 ms with 100,000 in one line, and 4 ms with 16,000 in two upright lines.
 - **A frame of thousands of corners.** Each landmark and each point is tested against every edge, and
   the corners alone can take quadratic time. With 1,000 corners, 4,000 landmarks build in 3 seconds.
+  A check fits every corner again for each landmark, so 10,000 take 5 seconds with 100 corners.
 - **Fitting a frame to fractions with unrelated denominators,** such as another warp's results. The
-  exact corners get longer with each landmark, and 1,000 take 7 seconds to fit and build. Whole
-  numbers, decimals and floats aren't affected.
+  exact corners get longer with each landmark, so 1,000 take 2 to 5 seconds to fit and build, and
+  300 take 1 to 4 to check. Whole numbers, decimals and floats aren't affected.
+- **Weeding out hundreds of landmarks.** Each drop is followed by a whole check, so dropping nearly
+  all of 1,000 takes 20 seconds.
 
 ## What's proved
 These hold for every call that returns.
@@ -83,6 +158,12 @@ These hold for every call that returns.
   and lists just the landmarks that it says.
 - A refusal for `:fold` means that a triangle was still inverted or flat when the search for cures
   ended. It lists every landmark at a corner of any such triangle, and no others.
+- A check lists each index once. Each miss is exactly the target minus the expected target, and its
+  squared length is exact. Finding the expected target is only tested.
+- Weeding fails with `NegativeTolerance` exactly when the tolerance is negative. When it succeeds, it
+  gives the very frame and warp that the kept landmarks would, and none of them misses by more than
+  the tolerance if they're checked again. Each index is either kept or dropped, once, and the kept
+  ones are in rising order. Which landmarks it drops is only tested.
 
 **Checked each time a warp is built,** on both sides: no triangle is inverted or flat, each edge has
 a triangle on its other side or lies along the frame, every landmark is a corner of a triangle, and
@@ -112,6 +193,12 @@ corners:
 - The vertices that are added to a polyline come in order along it, and none is needless.
 - `pieces` lists the warp's triangles, and the order of the landmarks doesn't change them.
 - The partners of a fitted frame's other corners, and when a frame fails and with which error.
+- A check's expected targets, which landmarks have none, and the order of its list. A landmark's own
+  target never affects its expected target, and that's where the other landmarks' warp sends its
+  source, if the warp has no flips and no four sources on a circle.
+- Which landmarks weeding drops, in what order and with which reasons and misses, and when either
+  call fails with a frame's error.
+- The order of the landmarks changes no miss, nor which are dropped.
 - A closed outline gives the same frame as an open one.
 - `rectangle`, and reading, printing and converting numbers.
 - The work of a build keeps roughly in proportion to its landmarks.
