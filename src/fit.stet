@@ -1,6 +1,5 @@
 // An exact least-squares fit of one affine transform to pairs of points.
 
-import arrays
 import big { Integer }
 import ./fraction { divide_exactly }
 import ./point { Point }
@@ -53,12 +52,12 @@ fn Sums.add_times(edit self, times: Int, source: Point, target: Point) {
 pub fn Sums.fit(self) -> Fit? {
   // The first three rows are the matrix of the normal equations, which Cramer's rule solves.
   [a, b, c, target_x, target_y] = @rows
-  cofactors = [cross(b, c), cross(c, a), cross(a, b)]
-  determinant = dot(a, cofactors[0])
+  (per_x, per_y, at_origin) = (cross(b, c), cross(c, a), cross(a, b))
+  determinant = dot(a, per_x)
   if determinant.is_zero() { return none }
   Fit {
-    x: arrays.map(cofactors, row => dot(row, target_x)),
-    y: arrays.map(cofactors, row => dot(row, target_y)),
+    x: [dot(per_x, target_x), dot(per_y, target_x), dot(at_origin, target_x)],
+    y: [dot(per_x, target_y), dot(per_y, target_y), dot(at_origin, target_y)],
     scale: determinant,
   }
 }
@@ -73,6 +72,6 @@ fn row_of(p: Point) -> Row { [p.scaled_x, p.scaled_y, p.scale] }
 
 fn dot(a: Row, b: Row) -> Integer { a[0].mul(b[0]).add(a[1].mul(b[1])).add(a[2].mul(b[2])) }
 
-fn cross(a: Row, b: Row) -> Row {
-  arrays.map([(1, 2), (2, 0), (0, 1)], ((i, j)) => a[i].mul(b[j]).sub(a[j].mul(b[i])))
-}
+fn cross(a: Row, b: Row) -> Row { [minor(a, b, 1, 2), minor(a, b, 2, 0), minor(a, b, 0, 1)] }
+
+fn minor(a: Row, b: Row, i: Size, j: Size) -> Integer { a[i].mul(b[j]).sub(a[j].mul(b[i])) }

@@ -1,6 +1,5 @@
 // Checks landmarks against each other, by how far each is from where the others would put it.
 
-import arrays
 import ./delaunay
 import ./fraction { Fraction }
 import ./frame { FrameError, Landmark }
@@ -93,11 +92,11 @@ fn expected_targets(framing: Framing, landmarks: [Landmark]) -> Map<Point, Point
       partners[corner]
     } else {
       face = face_around(mesh, sheet, source)
-      [a, b, c] = arrays.map([face.a, face.b, face.c], vertex => {
+      targets = [face.a, face.b, face.c].map(vertex => {
         partners.get(vertex) else vertices[vertex - partners.size].target
       })
 
-      carry(source, sheet.triangle(face), Triangle { a, b, c })
+      carry(source, sheet.triangle(face), Triangle { a: targets[0], b: targets[1], c: targets[2] })
     }
   }
 

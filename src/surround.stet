@@ -1,7 +1,6 @@
 // Finds the Delaunay triangle that would hold a point if it weren't a vertex, nearly always without
 // building the mesh again.
 
-import arrays
 import graph
 import ./delaunay { triangulate }
 import ./mesh { Face, Mesh }
@@ -34,8 +33,8 @@ fn rebuilt_face(mesh: Mesh, sheet: Sheet, p: Point) -> Face {
   rest =
     Sheet(sheet.outline, sheet.points[sheet.outline.corners.size..].filter(other => other != p))
   face = rest.locate(triangulate(rest), p)
-  [a, b, c] = arrays.map([face.a, face.b, face.c], vertex => vertex + Int(vertex >= left_out))
-  Face { a, b, c }
+  renumbered = [face.a, face.b, face.c].map(vertex => vertex + Int(vertex >= left_out))
+  Face { a: renumbered[0], b: renumbered[1], c: renumbered[2] }
 }
 
 // Returns the triangle of the corners and `neighbors` that holds p, and that none of them intrudes

@@ -23,9 +23,8 @@ fn expect_surrounded(corners: [Point], points: [Point], probes: [Point]) {
     if ring.size >= 4 and ring.count(other => not corners.has(other)) < 4 {
       // The face is one that the other points' own mesh has.
       rest = Sheet(outline, others[corners.size..])
-      [a, b, c] =
-        arrays.map([t.a, t.b, t.c], corner => others.find(corner) else panic("it's there"))
-      expect triangulate(rest).has(Face { a, b, c })
+      found = [t.a, t.b, t.c].map(corner => others.find(corner) else panic("it's there"))
+      expect triangulate(rest).has(Face { a: found[0], b: found[1], c: found[2] })
     } else {
       // Every Delaunay mesh has the edges around the ring, so no choice affects a point on one.
       rim = face.rotations().filter(side => ring.all(other => sheet.side(side, other) >= 0))

@@ -1,7 +1,6 @@
 // Builds large warps in awkward layouts, checks them, and prints how long each part took. Then it
 // checks and weeds their landmarks. The one optional argument is the number of landmarks.
 
-import arrays
 import random
 import rubbersheet {
   Fraction, Frame, Framing, Landmark, Point, Warp, check_landmarks, rectangle, weed_landmarks,
@@ -125,12 +124,12 @@ fn as_floats(landmarks: [Landmark]) -> List<Landmark> {
 }
 
 fn blurred(p: Point) -> Point {
-  [x, y] = arrays.map([p.x(), p.y()], n => {
+  coordinates = [p.x(), p.y()].map(n => {
     float = n.to_float() else panic("it's small")
     Fraction.from_float(float + 0.1) else panic("it's finite")
   })
 
-  Point(x, y)
+  Point(coordinates[0], coordinates[1])
 }
 
 // The first landmark is mistyped, and has to be listed first.
