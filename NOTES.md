@@ -52,8 +52,8 @@ None.
 - A polyline that's warped there and back keeps the vertices that were added, which are on the
   original line.
 - A number in text is a whole number, a decimal or a ratio, with no exponent and no spaces.
-- Where four or more sources share a circle, not counting corners, a check's triangles there all meet
-  at the point on it with the smallest x, and then y. A warp makes its own choice.
+- Where four or more sources share a circle, not counting corners, a check's triangles there all
+  meet at the point on it with the smallest x, and then y. A warp makes its own choice.
 - Weeding drops the landmarks whose source is outside the frame strictly by index, even if that puts
   another between two copies.
 - If the tolerance is negative and the corners aren't convex, weeding fails for the tolerance.

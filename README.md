@@ -112,8 +112,8 @@ the expected one) and that offset's `squared_length`. To find the expected targe
   frame.
 
 The miss is none if the source is outside the frame, or the frame can't be fitted without it. The
-longest miss is first, and those with none are last. Ties go to the smaller source x, and then source
-y, target x, target y and index.
+longest miss is first, and those with none are last. Ties go to the smaller source x, and then
+source y, target x, target y and index.
 
 `weed_landmarks` takes a tolerance, which is a distance on the target. A negative one fails with
 `NegativeTolerance`. It first drops each landmark whose source is outside the frame, as
@@ -122,18 +122,18 @@ y, target x, target y and index.
    one as `:too_far` and starts again. A miss that equals the tolerance is fine.
 2. It builds the warp. If you gave corners, it first fits the frame to the remaining landmarks, and
    fails with the frame's error if that fails.
-3. If the warp is refused, it drops the listed landmark that's first in the check, with the refusal's
-   reason, and starts again.
+3. If the warp is refused, it drops the listed landmark that's first in the check, with the
+   refusal's reason, and starts again.
 
 The copies of a repeated landmark go together, by index. The result has the `warp`, its `frame`, the
-`kept` indexes in rising order, and the `dropped` ones in the order that they went. Each of those has
-its `index`, its `reason` and the `miss` that it had then.
+`kept` indexes in rising order, and the `dropped` ones in the order that they went. Each of those
+has its `index`, its `reason` and the `miss` that it had then.
 
 ## Speed
 On one core, 100,000 scattered landmarks build in about 2 seconds and 250 MB, and a point then maps
 in under 10 µs. Refusing 100,000 that were paired at random takes 13 seconds. Checking 10,000 takes
-about half a second, and weeding 20 mistakes from 1,000 about one, with a frame or with corners. Four
-things are slow:
+about half a second, and weeding 20 mistakes from 1,000 about one, with a frame or with corners.
+Four things are slow:
 - **Long, thin triangles.** Mapping a point then takes time in proportion to the landmarks: 5 to
   12 ms with 100,000 in one line, and 4 ms with 16,000 in two upright lines.
 - **A frame of thousands of corners.** Each landmark and each point is tested against every edge, and
@@ -160,10 +160,10 @@ These hold for every call that returns.
   ended. It lists every landmark at a corner of any such triangle, and no others.
 - A check lists each index once. Each miss is exactly the target minus the expected target, and its
   squared length is exact. Finding the expected target is only tested.
-- Weeding fails with `NegativeTolerance` exactly when the tolerance is negative. When it succeeds, it
-  gives the very frame and warp that the kept landmarks would, and none of them misses by more than
-  the tolerance if they're checked again. Each index is either kept or dropped, once, and the kept
-  ones are in rising order. Which landmarks it drops is only tested.
+- Weeding fails with `NegativeTolerance` exactly when the tolerance is negative. When it succeeds,
+  it gives the very frame and warp that the kept landmarks would, and none of them misses by more
+  than the tolerance if they're checked again. Each index is either kept or dropped, once, and the
+  kept ones are in rising order. Which landmarks it drops is only tested.
 
 **Checked each time a warp is built,** on both sides: no triangle is inverted or flat, each edge has
 a triangle on its other side or lies along the frame, every landmark is a corner of a triangle, and
