@@ -28,7 +28,12 @@ pub fn weed_landmarks(framing: Framing, landmarks: [Landmark], tolerance: Fracti
   claim if succeeds { is_split(landmarks.size, result.kept, result.dropped) }
   claim if succeeds {
     survivors = pick(landmarks, result.kept)
-    identical(result.frame, framing.frame_for(survivors))
+    frame = match framing {
+      :frame(given) => given
+      :corners(corners) => Frame.fitted(corners, survivors)
+    }
+
+    identical(result.frame, frame)
       and identical(result.warp, Warp(result.frame, survivors))
       and check_landmarks(framing, survivors).all(finding => is_within(finding, tolerance))
   }
@@ -70,6 +75,9 @@ fn drop(
 }
 
 fn pick(landmarks: [Landmark], indexes: [Size]) -> List<Landmark> {
+  claim result.size == indexes.size
+  claim every i, index in indexes { landmarks.get(index) == result[i] }
+
   indexes.map(index => landmarks[index])
 }
 
