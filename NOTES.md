@@ -1,7 +1,11 @@
 # Notes
 
 ## Open questions
-None.
+- **What should trimming give for a line that leaves the sheet and comes back?** The ticket speaks
+  of "the warped line", and none of its cases comes back. One list of vertices would have to lose a
+  part (against rule 13), or bridge the gap with a segment that I never drew (against rule 6). So
+  trimming gives a list of parts, one for each visit to the sheet. Each of the ticket's cases has
+  one part, or none.
 
 ## What must always hold
 1. Every landmark lands exactly on its partner, in both directions.
@@ -12,7 +16,8 @@ None.
    flip of their own.
 5. A point outside the frame is reported and never guessed, and a point inside it is always mapped.
 6. A warped polyline is the true image of my line: it has a vertex wherever the line crosses between
-   triangles, and no others but my own.
+   triangles, and no others but my own. A trimmed one also has a vertex at each cut, and never joins
+   two points across a stretch that was left off.
 7. Nothing is rounded, unless I ask for a float.
 8. If I get a fitted frame, and my landmarks agree on where one of its corners goes, that is where
    it goes.
@@ -22,6 +27,9 @@ None.
 10. Weeding gives the very warp that I'd build from the kept landmarks. None of them misses by more
     than the tolerance when I check them again, and each index is either kept or dropped, once.
 11. The order of my landmarks changes no miss, nor which are dropped.
+12. Trimming a line that's wholly inside the frame gives just the vertices that the ordinary call
+    does, with none left off.
+13. Trimming never silently loses a part of my line that's on the sheet.
 
 ## Other rules
 - A frame's corners have partners, as landmarks do. The user pins them, gives them, or has them
@@ -51,6 +59,10 @@ None.
   gets a vertex only at each landmark that it passes through.
 - A polyline that's warped there and back keeps the vertices that were added, which are on the
   original line.
+- A trimmed line starts a new part each time that it comes back to the sheet, even at the very point
+  where it left, and even if it only touches. The first and last parts of a closed shape aren't
+  joined.
+- A vertex that's outside and repeated is listed as left off each time.
 - A number in text is a whole number, a decimal or a ratio, with no exponent and no spaces.
 - Where four or more sources share a circle, not counting corners, a check's triangles there all
   meet at the point on it with the smallest x, and then y. A warp makes its own choice.
