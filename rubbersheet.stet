@@ -10,6 +10,7 @@ import ./src/framing
 import ./src/misses
 import ./src/point
 import ./src/refusal
+import ./src/trim
 import ./src/warp
 import ./src/weed
 
@@ -21,6 +22,7 @@ pub type FrameError = frame.FrameError
 pub type Warp = warp.Warp
 pub type Piece = warp.Piece
 pub type Outside = warp.Outside
+pub type Trimmed = trim.Trimmed
 pub type Refusal = refusal.Refusal
 pub type Reason = refusal.Reason
 pub type Framing = framing.Framing

@@ -12,6 +12,7 @@ import ./polyline { is_traced }
 import ./refusal { Refusal, is_screened_out, passes_screen, screen }
 import ./sheet { Sheet }
 import ./tiling { check_tiling, is_tiling }
+import ./trim { Trimmed, trim }
 
 pub type Warp { mesh: Mesh, source: Sheet, target: Sheet }
   // The triangles tile the frame on both sides, and none is inverted or flat.
@@ -172,6 +173,26 @@ fn map_line(mesh: Mesh, from: Sheet, to: Sheet, line: [Point]) -> List<Point> fa
   if not outside.is_empty() { fail Outside { points: outside } }
 
   polyline.carry_line(mesh, from, to, line)
+}
+
+// Maps the parts of a polyline that are within the frame on the source, as `forward_line` would,
+// and lists the vertices that it left off. It cuts the line exactly where it meets the frame's
+// edge.
+pub fn Warp.forward_trimmed(self, line: [Point]) -> Trimmed {
+  map_trimmed(@mesh, @source, @target, line)
+}
+
+// Maps the parts of a polyline that are within the frame on the target, as `forward_trimmed` does
+// the other way.
+pub fn Warp.backward_trimmed(self, line: [Point]) -> Trimmed {
+  map_trimmed(@mesh, @target, @source, line)
+}
+
+fn map_trimmed(mesh: Mesh, from: Sheet, to: Sheet, line: [Point]) -> Trimmed {
+  proved require is_tiling(mesh, from), to.is_unfolded(mesh)
+
+  Trimmed { parts, left_off } = trim(from.outline, line)
+  Trimmed { parts: parts.map(part => polyline.carry_line(mesh, from, to, part)), left_off }
 }
 
 // Returns the triangles, each counterclockwise on the source.
