@@ -2,7 +2,7 @@
 // piece, and uses none of the package's geometry.
 
 import rubbersheet {
-  Finding, Fraction, FrameError, Framing, Landmark, Miss, Piece, Point, Reason, Refusal,
+  Finding, Fraction, FrameError, Framing, Landmark, Miss, Piece, Point, Reason, Refusal, Trimmed,
 }
 
 // Twice the signed area of a triangle.
@@ -104,6 +104,27 @@ pub fn subdivided(pieces: [Piece], line: [Point]) -> List<Point> {
   }
 
   vertices
+}
+
+// Subdividing a line also cuts it at the frame, so each run of vertices that have images is a part.
+pub fn trimmed(pieces: [Piece], line: [Point]) -> Trimmed {
+  var parts = List<List<Point>>(), run = List<Point>()
+  for p in subdivided(pieces, line) {
+    if images(pieces, p) is [image] { run.push(image) } else { parts.push(replace(edit run, [])) }
+  }
+
+  parts.push(run)
+  parts.retain(part => not part.is_empty())
+  Trimmed { parts, left_off: line.filter(p => images(pieces, p).is_empty()) }
+}
+
+// Whether p is a vertex of the line, or between two neighboring ones.
+pub fn passes_through(line: [Point], p: Point) -> Bool {
+  List.filled_by(line.size, i => (line[max(i - 1, 0)], line[i])).any(((a, b)) => {
+    sign(area(a, b, p)) == 0
+      and a.x().compare(p.x()) * b.x().compare(p.x()) <= 0
+      and a.y().compare(p.y()) * b.y().compare(p.y()) <= 0
+  })
 }
 
 // Returns how far along from p to q the edge from a to b is met, if that's strictly between them.

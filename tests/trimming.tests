@@ -1,5 +1,7 @@
+import random
 import rubbersheet { Fraction, Frame, Outside, Point, Trimmed, Warp }
-import ./scenes { landmark, pinned_square, points }
+import ./model
+import ./scenes { Scene, Shape, Spot, landmark, pinned_square, points }
 
 // The landmark is joined to the four corners.
 fn pyramid() -> Warp { Warp(pinned_square(12), [landmark(6, 6, 8, 4)]) }
@@ -82,4 +84,72 @@ test "a line that leaves and comes back keeps both parts, with nothing drawn bet
     == trimmed([[(8, 4), (12, 6)], [(12, 12)], [(6, 12), (8, 4)]], [(18, 6), (6, 18)])
   expect pyramid().forward_trimmed(points([(6, 6), (15, 6), (6, 6)]))
     == trimmed([[(8, 4), (12, 6)], [(12, 6), (8, 4)]], [(15, 6)])
+}
+
+// Returns a line that wanders on and off a scene's frame. Most of its vertices are on a coarse
+// grid, so that it often repeats one, runs along an edge or passes through a corner.
+fn wandering(seed: Int) -> List<Point> {
+  var rng = random.new(seed)
+  List.filled_by(rng.between(1, 8), _ => {
+    if rng.below(4) > 0 {
+      return Point.at(2 * rng.between(-1, 5), 2 * rng.between(-1, 5))
+    }
+
+    Point(Fraction(rng.between(-12, 36), 3), Fraction(rng.between(-28, 84), 7))
+  })
+}
+
+test "a line is trimmed as the model says, in both directions" (scene: Scene, seed: Int) {
+  (warp, source) = (scene.build().0, wandering(seed))
+  expect warp.forward_trimmed(source) == model.trimmed(warp.pieces(), source)
+
+  target = source.map(p => scene.view.show(p))
+  expect warp.backward_trimmed(target) == model.trimmed(model.inverse(warp.pieces()), target)
+}
+
+test "so is every segment on a grid around each shape of frame" {
+  corners = each(Shape.all).corners()
+  warp = Warp(Frame.pinned(corners), [landmark(4, 4, 5, 3), landmark(4, 0, 5, 0)])
+  grid = List.filled_by(49, i => Point.at(i % 7 * 2 - 2, i / 7 * 2 - 2))
+  start = grid[each(0..49)]
+  for end in grid {
+    expect warp.forward_trimmed([start, end]) == model.trimmed(warp.pieces(), [start, end])
+  }
+}
+
+test "a line that's wholly inside gives just what the ordinary call does" (
+  scene: Scene,
+  first: Spot,
+  rest: List<Spot>,
+) {
+  warp = scene.build().0
+  source = ([first] + rest).map(spot => scene.shape.point(spot))
+  expect warp.forward_trimmed(source)
+    == Trimmed { parts: [warp.forward_line(source)], left_off: [] }
+
+  target = source.map(p => scene.view.show(p))
+  expect warp.backward_trimmed(target)
+    == Trimmed { parts: [warp.backward_line(target)], left_off: [] }
+}
+
+// Returns points all along a line, including its vertices.
+fn samples(line: [Point]) -> List<Point> {
+  List.filled_by(7 * line.size, n => {
+    model.between(line[max(n / 7 - 1, 0)], line[n / 7], Fraction(n % 7, 6))
+  })
+}
+
+test "nothing on the sheet is lost, and nothing is drawn that isn't on the line" (
+  scene: Scene,
+  seed: Int,
+) {
+  (warp, line) = (scene.build().0, wandering(seed))
+  parts = warp.forward_trimmed(line).parts
+  for p in samples(line).filter(p => model.holds(scene.shape.corners(), p)) {
+    expect parts.any(part => model.passes_through(part, warp.forward(p)))
+  }
+
+  for q in parts.flat_map(part => samples(part)) {
+    expect model.passes_through(line, warp.backward(q))
+  }
 }
