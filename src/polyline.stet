@@ -14,7 +14,34 @@ pub fn carry_line(mesh: Mesh, from: Sheet, to: Sheet, line: [Point]) -> List<Poi
 
   first = line.first() else return []
   var face = from.locate(mesh, first)
-  var vertices: List<Point> = [carry_in(mesh, face, from, to, first)]
+  carry_from(mesh, from, to, edit face, line)
+}
+
+// Carries each of the parts of a trimmed line, none of which may be empty.
+pub fn carry_parts(mesh: Mesh, from: Sheet, to: Sheet, parts: [List<Point>]) -> List<List<Point>> {
+  proved require is_tiling(mesh, from), to.is_unfolded(mesh)
+
+  first = parts.first() else return []
+  var face = from.locate(mesh, first[0])
+  var images: List<List<Point>> = [carry_from(mesh, from, to, edit face, first)]
+  for i in 1..parts.size {
+    // A line usually comes back near where it left. Locating each part afresh would be hundreds of
+    // times slower among thin triangles.
+    before = parts[i - 1]
+    face = from.walk(mesh, face, before[before.size - 1], parts[i][0])
+    images.push(carry_from(mesh, from, to, edit face, parts[i]))
+  }
+
+  images
+}
+
+// `face` holds the line's first vertex, and is moved to one that holds its last.
+fn carry_from(mesh: Mesh, from: Sheet, to: Sheet, edit face: Face, line: [Point]) -> List<Point> {
+  proved require is_tiling(mesh, from), to.is_unfolded(mesh)
+  proved require line.first() is some(first) and from.is_in_face(mesh, face, first)
+  claim is_traced(mesh, from, line, to, result) and mesh.has(face)
+
+  var vertices: List<Point> = [carry_in(mesh, face, from, to, line[0])]
   for i in 1..line.size {
     // The line has been traced as far as the start of this segment.
     invariant is_traced(mesh, from, line[..i], to, vertices)

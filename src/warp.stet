@@ -192,7 +192,7 @@ fn map_trimmed(mesh: Mesh, from: Sheet, to: Sheet, line: [Point]) -> Trimmed {
   proved require is_tiling(mesh, from), to.is_unfolded(mesh)
 
   Trimmed { parts, left_off } = trim(from.outline, line)
-  Trimmed { parts: parts.map(part => polyline.carry_line(mesh, from, to, part)), left_off }
+  Trimmed { parts: polyline.carry_parts(mesh, from, to, parts), left_off }
 }
 
 // Returns the triangles, each counterclockwise on the source.

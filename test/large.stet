@@ -1,9 +1,11 @@
 // Builds large warps in awkward layouts, checks them, and prints how long each part took. Then it
-// checks and weeds their landmarks. The one optional argument is the number of landmarks.
+// trims long lines, and checks and weeds landmarks. The one optional argument is the number of
+// landmarks.
 
 import random
 import rubbersheet {
-  Fraction, Frame, Framing, Landmark, Point, Warp, check_landmarks, rectangle, weed_landmarks,
+  Fraction, Frame, Framing, Landmark, Point, Trimmed, Warp, check_landmarks, rectangle,
+  weed_landmarks,
 }
 
 const side = 1_000_000_000
@@ -92,6 +94,33 @@ fn check(name: Str, frame: Frame, landmarks: [Landmark]) {
   if warp.forward_line(warp.backward_line(image)) != image { panic("the line didn't come back") }
 }
 
+// Returns a line of 100,000 vertices along the frame's bottom edge. Its y goes back and forth.
+fn zigzag(even_y: Int, odd_y: Int) -> List<Point> {
+  List.filled_by(
+    100_000,
+    i => Point.at(side / 100_000 * i, if i % 2 == 0 { even_y } else { odd_y }),
+  )
+}
+
+fn trim_lines(name: Str, warp: Warp) {
+  (inside, weaving, outside) = (zigzag(300, 700), zigzag(300, -700), zigzag(-300, -700))
+  image = timed("{name}, warping a long line", () => warp.forward_line(inside))
+  whole = timed("{name}, trimming it", () => warp.forward_trimmed(inside))
+  if whole != Trimmed { parts: [image], left_off: [] } { panic("trimming changed the line") }
+
+  cut = timed("{name}, trimming one that weaves over an edge", () => warp.forward_trimmed(weaving))
+  if cut.parts.size != 50_000 or cut.left_off.size != 50_000 { panic("a visit was miscounted") }
+
+  // On the target, the edge is at y = 0 too, and the sheet is below it.
+  shown =
+    weaving.map(p => Point(p.x().mul(Fraction(3, 1_000)).add(Fraction(5 * side, 1_000)), p.y()))
+  back = timed("{name}, trimming one backward", () => warp.backward_trimmed(shown))
+  if back.parts.size != 50_000 or back.left_off.size != 50_000 { panic("a visit was miscounted") }
+
+  missed = timed("{name}, trimming one that misses", () => warp.forward_trimmed(outside))
+  if missed != Trimmed { parts: [], left_off: outside } { panic("a line that misses gave a part") }
+}
+
 // Pairs the sources and the targets at random, which folds the sheet nearly everywhere.
 fn check_scrambled(count: Size) {
   landmarks = scattered(count)
@@ -167,6 +196,9 @@ fn main() {
   check("road", frame(), road(count))
   check("turned road", frame(), turned_road(count))
   check_scrambled(count)
+
+  trim_lines("scattered", Warp(frame(), scattered(count)))
+  trim_lines("road", Warp(frame(), road(count)))
 
   find_mistake("scattered", :frame(frame()), scattered(count))
   find_mistake("fitted", :corners(margin), scattered(count))

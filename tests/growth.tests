@@ -3,7 +3,7 @@
 // run.
 
 import math { tau }
-import rubbersheet { Landmark, Point }
+import rubbersheet { Landmark, Point, Warp }
 import sim
 import ./scenes { landmark, pinned_square, refusal_of }
 
@@ -58,4 +58,14 @@ test "so does any curve that's turned by any angle, whether it's accepted or ref
     p = curve.at(F64(i) / F64(count))
     Landmark { source: placed(p), target: placed(turned(p, turns)) }
   }))
+}
+
+// The road makes thin triangles, among which it's slow to find a point from scratch.
+test "trimming a line that weaves over an edge is about as much work as warping one" {
+  road = List.filled_by(400, i => landmark(2_000 * (i + 1), side / 3, 2_000 * (i + 1), side / 2))
+  warp = Warp(pinned_square(side), road)
+  inside = List.filled_by(1_000, i => Point.at(1_000 * i, if i % 2 == 0 { 3 } else { 7 }))
+  weaving = List.filled_by(1_000, i => Point.at(1_000 * i, if i % 2 == 0 { 3 } else { -7 }))
+  warping = sim.bytes_allocated(() => { _ = warp.forward_line(inside) })
+  expect sim.bytes_allocated(() => { _ = warp.forward_trimmed(weaving) }) < 3 * warping
 }
