@@ -47,7 +47,7 @@ pub proof fn crosses_at_exit(
   side_of_mean(sense, c, a, start, end, weights, crossing)
 }
 
-spec fn mean_depth(
+pub spec fn mean_depth(
   sense: Int,
   a: Point,
   b: Point,
@@ -59,7 +59,7 @@ spec fn mean_depth(
 }
 
 // A mean's distance from a line is the mean of the distances.
-proof fn side_of_mean(
+pub proof fn side_of_mean(
   sense: Int,
   a: Point,
   b: Point,
