@@ -1,7 +1,7 @@
-// SPEC.md's two main promises, proved of the calls that a user makes. Nothing calls these
+// The package's main promises, proved of the calls that a user makes. Nothing calls these
 // functions.
 
-import ./rubbersheet { Frame, Landmark, Point, Warp }
+import ./rubbersheet { Frame, Landmark, Point, Trimmed, Warp }
 
 // If a warp is accepted, each landmark and each corner of the frame lands on its partner, both
 // ways.
@@ -33,4 +33,31 @@ pub fn back_and_there(warp: Warp, point: Point) -> ProofOnly<Bool> {
   proof warp.is_one_to_one(back, point)
   there = warp.forward(back)
   proof_only(there.coincides(point))
+}
+
+// If the ordinary call accepts a line, trimming gives the same vertices and leaves none off.
+pub fn inside_is_untrimmed(warp: Warp, line: [Point]) -> ProofOnly<Bool> {
+  claim succeeds and result
+
+  image = warp.forward_line(line) catch _ { return proof_only(true) }
+  trimmed = warp.forward_trimmed(line)
+  proof_only(is_whole(trimmed, image))
+}
+
+// The same, starting from the target.
+pub fn inside_is_untrimmed_backward(warp: Warp, line: [Point]) -> ProofOnly<Bool> {
+  claim succeeds and result
+
+  image = warp.backward_line(line) catch _ { return proof_only(true) }
+  trimmed = warp.backward_trimmed(line)
+  proof_only(is_whole(trimmed, image))
+}
+
+spec fn is_whole(trimmed: Trimmed, image: [Point]) -> Bool {
+  trimmed.left_off.is_empty()
+    and if image.is_empty() {
+      trimmed.parts.is_empty()
+    } else {
+      trimmed.parts is [only] and only == image
+    }
 }

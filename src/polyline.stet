@@ -20,11 +20,17 @@ pub fn carry_line(mesh: Mesh, from: Sheet, to: Sheet, line: [Point]) -> List<Poi
 // Carries each of the parts of a trimmed line, none of which may be empty.
 pub fn carry_parts(mesh: Mesh, from: Sheet, to: Sheet, parts: [List<Point>]) -> List<List<Point>> {
   proved require is_tiling(mesh, from), to.is_unfolded(mesh)
+  claim are_traced(mesh, from, parts, to, result)
+  claim if parts is [only] {
+    result is [image] and image == carry_line(mesh, from, to, only)
+  }
 
   first = parts.first() else return []
   var face = from.locate(mesh, first[0])
   var images: List<List<Point>> = [carry_from(mesh, from, to, edit face, first)]
   for i in 1..parts.size {
+    invariant mesh.has(face) and are_traced(mesh, from, parts[..i], to, images)
+
     // A line usually comes back near where it left. Locating each part afresh would be hundreds of
     // times slower among thin triangles.
     before = parts[i - 1]
@@ -142,6 +148,17 @@ pub spec fn is_traced(
         is_straight(mesh, from, line[line.size - 2], end, to, vertices[i - 1], vertices[i])
       }
   }
+}
+
+pub spec fn are_traced(
+  mesh: Mesh,
+  from: Sheet,
+  parts: [List<Point>],
+  to: Sheet,
+  images: [List<Point>],
+) -> Bool {
+  images.size == parts.size
+    and every i, part in parts { is_traced(mesh, from, part, to, images[i]) }
 }
 
 // Whether q and r are the images of two points of a segment that are in one face. That face's

@@ -8,11 +8,11 @@ import ./image { carry_in, is_image }
 import ./layout { Layout, lay_out }
 import ./mesh { Face, Mesh }
 import ./point { Point }
-import ./polyline { is_traced }
+import ./polyline { are_traced, is_traced }
 import ./refusal { Refusal, is_screened_out, passes_screen, screen }
 import ./sheet { Sheet }
 import ./tiling { check_tiling, is_tiling }
-import ./trim { Trimmed, trim }
+import ./trim { Trimmed, any_passes_through, passes_through, trim }
 
 pub type Warp { mesh: Mesh, source: Sheet, target: Sheet }
   // The triangles tile the frame on both sides, and none is inverted or flat.
@@ -179,20 +179,38 @@ fn map_line(mesh: Mesh, from: Sheet, to: Sheet, line: [Point]) -> List<Point> fa
 // and lists the vertices that it left off. It cuts the line exactly where it meets the frame's
 // edge.
 pub fn Warp.forward_trimmed(self, line: [Point]) -> Trimmed {
+  claim is_trimmed(@mesh, @source, line, @target, result)
+
   map_trimmed(@mesh, @source, @target, line)
 }
 
 // Maps the parts of a polyline that are within the frame on the target, as `forward_trimmed` does
 // the other way.
 pub fn Warp.backward_trimmed(self, line: [Point]) -> Trimmed {
+  claim is_trimmed(@mesh, @target, line, @source, result)
+
   map_trimmed(@mesh, @target, @source, line)
 }
 
 fn map_trimmed(mesh: Mesh, from: Sheet, to: Sheet, line: [Point]) -> Trimmed {
   proved require is_tiling(mesh, from), to.is_unfolded(mesh)
+  claim is_trimmed(mesh, from, line, to, result)
 
   Trimmed { parts, left_off } = trim(from.outline, line)
   Trimmed { parts: polyline.carry_parts(mesh, from, to, parts), left_off }
+}
+
+// Whether the result lists the vertices that are outside, and has the true images of some parts
+// that pass through all of the line that's within the frame, and through nothing else.
+spec fn is_trimmed(mesh: Mesh, from: Sheet, line: [Point], to: Sheet, trimmed: Trimmed) -> Bool {
+  trimmed.left_off == line.filter(point => not from.outline.encloses(point))
+    and any parts: List<List<Point>> {
+      are_traced(mesh, from, parts, to, trimmed.parts)
+        and (every part in parts { not part.is_empty() })
+        and every p: Point {
+          any_passes_through(parts, p) == (passes_through(line, p) and from.outline.encloses(p))
+        }
+    }
 }
 
 // Returns the triangles, each counterclockwise on the source.
