@@ -29,8 +29,6 @@ pub fn carry_parts(mesh: Mesh, from: Sheet, to: Sheet, parts: [List<Point>]) -> 
   var face = from.locate(mesh, first[0])
   var images: List<List<Point>> = [carry_from(mesh, from, to, edit face, first)]
   for i in 1..parts.size {
-    invariant mesh.has(face) and are_traced(mesh, from, parts[..i], to, images)
-
     // A line usually comes back near where it left. Locating each part afresh would be hundreds of
     // times slower among thin triangles.
     before = parts[i - 1]

@@ -31,9 +31,12 @@ pub fn trim(outline: Outline, line: [Point]) -> Trimmed {
     }
 
     invariant left_off == line[..i].filter(p => not outline.encloses(p))
-    invariant every part in parts { not part.is_empty() }
     invariant was_inside == (i > 0 and outline.encloses(line[i - 1]))
+
+    // A line that's on the sheet is at the end of its last part.
     invariant if was_inside { parts.last() is some(part) and part.last() == line[i - 1] }
+
+    // Until a vertex is left off, the line is its own only part.
     invariant if i == 0 {
       parts.is_empty()
     } else if left_off.is_empty() {
@@ -46,8 +49,6 @@ pub fn trim(outline: Outline, line: [Point]) -> Trimmed {
     if not is_inside { left_off.push(end) }
 
     spec before = parts
-    proof line_grows(line[..i + 1])
-    prove line[..i + 1][..i] == line[..i]
     if was_inside and is_inside {
       parts[parts.size - 1].push(end)
       proof stays_within(outline, start, end)
@@ -65,10 +66,7 @@ pub fn trim(outline: Outline, line: [Point]) -> Trimmed {
         proof last_part_grows(begun, parts, entry, cut)
       }
 
-      proof if was_inside {
-        line_grows(line[..i])
-        point_adds_nothing(start, line[max(i - 2, 0)], start)
-      }
+      proof if was_inside { point_adds_nothing(start, line[max(i - 2, 0)], start) }
     }
 
     was_inside = is_inside
@@ -95,6 +93,8 @@ fn clip(outline: Outline, start: Point, end: Point) -> (Point, Point)? {
     if is_on(p, start, end) and outline.encloses(p) { is_on(p, entry, exit) }
   } by {
     either_way(p, entry, end)
+
+    // The second search ran backward, so it left p between the exit and the entry.
     either_way(p, exit, entry)
   }
 
@@ -102,6 +102,7 @@ fn clip(outline: Outline, start: Point, end: Point) -> (Point, Point)? {
   prove every p: Point {
     if is_on(p, entry, exit) { is_on(p, start, end) and outline.encloses(p) }
   } by {
+    // Both ends are on the segment and within the outline, so all that's between them is too.
     nests(p, entry, exit, start, end)
     stays_within(outline, entry, exit)
   }
@@ -109,6 +110,8 @@ fn clip(outline: Outline, start: Point, end: Point) -> (Point, Point)? {
   (entry, exit)
 }
 
+// Moves along a segment to each edge that it's still beyond, and returns the first point that the
+// outline holds.
 fn first_within(outline: Outline, start: Point, end: Point) -> Point? {
   claim if result is some(first) { is_on(first, start, end) and outline.encloses(first) }
   claim if outline.encloses(start) { result == start }
@@ -121,13 +124,15 @@ fn first_within(outline: Outline, start: Point, end: Point) -> Point? {
   proof ends_are_on(start, end)
   var at = start
   for edge in 0..outline.corners.size {
-    invariant is_on(at, start, end) and (at == start or not outline.encloses(start))
+    // `at` only moves along the segment.
+    invariant is_on(at, start, end)
 
     // Nothing that's within the outline has been passed.
     invariant every p: Point {
       if is_on(p, start, end) and outline.encloses(p) { is_on(p, at, end) }
     }
 
+    // It has only gone beyond an earlier edge if the rest of the segment is beyond that edge too.
     invariant every done in 0..edge { outline.depth(done, at) >= 0 or outline.depth(done, end) < 0 }
 
     if outline.side(edge, at) < 0 {

@@ -113,7 +113,6 @@ proof fn same_mean(
     weighted(known, a.scale, b.scale),
     factor,
   )
-  prove is_at(p, c, d, weights)
 }
 
 proof fn scaled_ratio(p: Point, x: Int, y: Int, scale: Int, factor: Int) {
@@ -208,7 +207,6 @@ proof fn comes_later(
 
   if of_cut.start == 0 {
     prove of_p.start == 0
-    prove is_at(p, cut, end, Weights { start: 0, end: of_p.end })
   } else {
     spec weights = Weights {
       start: of_p.start * weighted(of_cut, start.scale, end.scale),
@@ -252,18 +250,6 @@ proof fn stays_within(outline: Outline, start: Point, end: Point) {
   }
 }
 
-// A line is its last segment and what comes before that.
-proof fn line_grows(line: [Point]) {
-  spec last = line.size - 1
-
-  require last >= 0
-
-  claim every p: Point {
-    passes_through(line, p)
-      == (passes_through(line[..last], p) or is_on(p, line[max(last - 1, 0)], line[last]))
-  }
-}
-
 proof fn last_part_grows(before: [List<Point>], parts: [List<Point>], start: Point, end: Point) {
   spec last = before.size - 1
 
@@ -273,9 +259,6 @@ proof fn last_part_grows(before: [List<Point>], parts: [List<Point>], start: Poi
   claim every p: Point {
     any_passes_through(parts, p) == (any_passes_through(before, p) or is_on(p, start, end))
   }
-
-  line_grows(parts[last])
-  prove parts[last][..before[last].size] == before[last]
 }
 
 proof fn part_begins(before: [List<Point>], parts: [List<Point>], entry: Point) {
