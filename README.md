@@ -37,6 +37,7 @@ mistyped landmark. Build it with `stet build demo/main.stet -o tmp/demo`, and ru
 | `Warp(frame, landmarks)` | Builds the warp, or fails with a `Refusal`. |
 | `forward(point)`, `backward(point)` | Maps a point, or fails with `Outside`. |
 | `forward_line(points)`, `backward_line(points)` | Maps a polyline, adding a vertex wherever it crosses between triangles. `Outside` lists every vertex that's outside the frame. |
+| `forward_trimmed(points)`, `backward_trimmed(points)` | Maps the parts of a polyline that are on the sheet, and lists the vertices that it left off. |
 | `pieces()` | Lists the triangles, with their corners on both sides. |
 | `check_landmarks(framing, landmarks)` | Says how far each landmark is from where the others would put it. |
 | `weed_landmarks(framing, landmarks, tolerance)` | Drops the bad landmarks, and builds the warp from the rest. |
@@ -60,6 +61,37 @@ A `Refusal` has the indexes of the offending `landmarks`, and the first of these
 | `:off_edge` | Those that move onto or off one of its edges. Sliding along an edge is fine. |
 | `:clash` | Those that share a source but not a target, or a target but not a source. |
 | `:fold` | Those at the corners of a triangle that's still inverted or flat. A mistyped landmark is usually listed, with a few of its neighbors. It always is if it's a corner of every triangle that folded before any flip. |
+
+## Trimming a line
+Roads and rivers run off the sheet. `forward_trimmed` cuts a line exactly where it meets the frame
+on the source, leaves off what's outside, and warps the rest as `forward_line` does.
+`backward_trimmed` does the same with the frame on the target. Neither can fail.
+
+```stet
+import local/rubbersheet { Frame, Landmark, Point, Warp, rectangle }
+
+fn main() {
+  frame = Frame.pinned(rectangle(Point.at(0, 0), Point.at(12, 12)))
+  warp = Warp(frame, [Landmark { source: Point.at(6, 6), target: Point.at(8, 4) }])
+
+  road = warp.forward_trimmed([Point.at(-6, 3), Point.at(6, 3)])
+  Console.print("{road.parts}")  // [[(0, 3), (4, 2), (7, 2)]]
+  Console.print("{road.left_off}")  // [(-6, 3)]
+
+  // The river leaves by the right edge, and comes back by the top.
+  river = warp.forward_trimmed([Point.at(6, 6), Point.at(20, 6), Point.at(6, 20), Point.at(6, 6)])
+  Console.print("{river.parts}")  // [[(8, 4), (12, 6)], [(6, 12), (8, 4)]]
+}
+```
+
+The result is a `Trimmed`. Its `parts` has a warped polyline for each visit that your line makes to
+the sheet, in your order and running your way. **Draw each part by itself,** since joining them
+would add a stretch that isn't on your line. `left_off` has your vertices that are outside the
+frame, unwarped and in your order.
+- A stretch along an edge is kept, and so is a crossing by a segment with both ends outside.
+- A cut adds one vertex, even on a corner or a landmark, and none where you already have one.
+- A line that only touches the frame gives a part of one vertex.
+- A line that misses the sheet gives no parts, and nor does an empty one.
 
 ## Checking and weeding
 Every landmark lands exactly, so a mistyped one can bend the map without being refused. These two
@@ -133,12 +165,18 @@ has its `index`, its `reason` and the `miss` that it had then.
 On one core, 100,000 scattered landmarks build in about 2 seconds and 250 MB, and a point then maps
 in under 10 µs. Refusing 100,000 that were paired at random takes 13 seconds. Checking 10,000 takes
 about half a second, and weeding 20 mistakes from 1,000 about one, with a frame or with corners.
+
+Trimming a line of 100,000 vertices takes about 0.15 seconds, as warping one does, and 0.4 to 0.9 if
+every segment crosses the frame's edge. A gap between two parts costs about as much as a segment
+across it would, so a line that comes back on the far side 25,000 times takes 2 seconds.
+
 Four things are slow:
 - **Long, thin triangles.** Mapping a point then takes time in proportion to the landmarks: 5 to
   12 ms with 100,000 in one line, and 4 ms with 16,000 in two upright lines.
 - **A frame of thousands of corners.** Each landmark and each point is tested against every edge, and
   the corners alone can take quadratic time. With 1,000 corners, 4,000 landmarks build in 3 seconds.
   A check fits every corner again for each landmark, so 10,000 take 5 seconds with 100 corners.
+  With as many, a line of 100,000 vertices takes 1 second, or 6 if every segment has to be cut.
 - **Fitting a frame to fractions with unrelated denominators,** such as another warp's results. The
   exact corners get longer with each landmark, so 1,000 take 2 to 5 seconds to fit and build, and
   300 take 1 to 4 to check. Whole numbers, decimals and floats aren't affected.
@@ -154,6 +192,10 @@ These hold for every call that returns.
   its target, that's the corner's partner, so they're inside the frame on both sides.
 - A point or a polyline is reported as outside exactly when it, or one of its vertices, is beyond an
   edge of the frame. `Outside` lists all of those points and no others, in order.
+- Trimming cuts a line into parts that pass through every point of it that's within the frame, and
+  through no other point. It lists all of the vertices that are outside and no others, in order.
+- If the ordinary call accepts a line, trimming gives just the same vertices as one part (or none,
+  for an empty line), and leaves none off.
 - A refusal for `:outside_frame`, `:off_edge` or `:clash` is given exactly when the table above says,
   and lists just the landmarks that it says.
 - A refusal for `:fold` means that a triangle was still inverted or flat when the search for cures
@@ -176,9 +218,11 @@ It's proved that no Warp gets past it, and that these follow from it:
 - `forward` and `backward` never extrapolate. They use a triangle that holds the point, and return
   the same weighted mean of its corners on the other side.
 - A warped polyline has the images of your vertices, in order, and misses no bend. Each of its
-  segments joins the images of two points that are on your segment and in one triangle.
+  segments joins the images of two points that are on your segment and in one triangle. The
+  same holds for each part of a trimmed line.
 
-proved.stet states the two promises in bold, in terms of the public calls.
+proved.stet states the two promises in bold, and that trimming leaves a line that's inside alone,
+in terms of the public calls.
 
 **Only tested,** mostly against a slow, plain model on generated warps, in frames of three to eight
 corners:
@@ -191,6 +235,8 @@ corners:
   in their lowest terms, which relies on std's unproved `gcd`. The claims on frames and refusals
   compare points by `==`.
 - The vertices that are added to a polyline come in order along it, and none is needless.
+- A trimmed line has one part for each visit, in your order and running your way. The parts keep
+  your own vertices, and a cut adds no needless one.
 - `pieces` lists the warp's triangles, and the order of the landmarks doesn't change them.
 - The partners of a fitted frame's other corners, and when a frame fails and with which error.
 - A check's expected targets, which landmarks have none, and the order of its list. A landmark's own
@@ -201,5 +247,6 @@ corners:
 - The order of the landmarks changes no miss, nor which are dropped.
 - A closed outline gives the same frame as an open one.
 - `rectangle`, and reading, printing and converting numbers.
-- The work of a build keeps roughly in proportion to its landmarks.
+- The work of a build keeps roughly in proportion to its landmarks, and trimming a line is about
+  as much work as warping one.
 - Every call ends, and none panics on valid input. That includes passing the check above.
