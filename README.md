@@ -184,7 +184,8 @@ Four things are slow:
   all of 1,000 takes 20 seconds.
 
 ## What's proved
-These hold for every call that returns.
+These hold for every call that ends without a panic. That every call does so, and that good frames
+and landmarks are accepted, is only tested.
 - Adding, subtracting, multiplying, dividing and comparing Fractions is exact.
 - A frame is convex on both sides. One that's paired or pinned has just the corners and partners that
   you gave it.
@@ -202,15 +203,16 @@ These hold for every call that returns.
   ended. It lists every landmark at a corner of any such triangle, and no others.
 - A check lists each index once. Each miss is exactly the target minus the expected target, and its
   squared length is exact. Finding the expected target is only tested.
-- Weeding fails with `NegativeTolerance` exactly when the tolerance is negative. When it succeeds,
-  it gives the very frame and warp that the kept landmarks would, and none of them misses by more
-  than the tolerance if they're checked again. Each index is either kept or dropped, once, and the
-  kept ones are in rising order. Which landmarks it drops is only tested.
+- Weeding fails with `NegativeTolerance` exactly when the tolerance is negative.
+- Weeding gives the very frame and warp that the kept landmarks would. Each index is either kept or
+  dropped, once, and the kept ones are in rising order. Which landmarks it drops is only tested.
+- No kept landmark misses by more than the tolerance if they're checked again. One that has no miss
+  passes even if it's wrong, and none has a miss when just three are left in a fitted frame.
 
 **Checked each time a warp is built,** on both sides: no triangle is inverted or flat, each edge has
 a triangle on its other side or lies along the frame, every landmark is a corner of a triangle, and
 one sample point is in just one triangle. Only a bug could fail that check, and it would panic.
-It's proved that no Warp gets past it, and that these follow from it:
+It's proved that every Warp has passed that check, and that these follow from it:
 - The triangles cover the frame, with no gap and no overlap.
 - **Every landmark lands exactly on its partner,** in both directions, as do the frame's corners.
 - **A point that's warped there and back is exactly where it started,** from either side, even
@@ -218,25 +220,23 @@ It's proved that no Warp gets past it, and that these follow from it:
 - `forward` and `backward` never extrapolate. They use a triangle that holds the point, and return
   the same weighted mean of its corners on the other side.
 - A warped polyline has the images of your vertices, in order, and misses no bend. Each of its
-  segments joins the images of two points that are on your segment and in one triangle. The
-  same holds for each part of a trimmed line.
+  segments joins the images of two points that are on your segment and in one triangle.
+- The parts of a trimmed line miss no bend either. That they keep your own vertices, in your order,
+  is only tested.
 
 proved.stet states the two promises in bold, and that trimming leaves a line that's inside alone,
 in terms of the public calls.
 
 **Only tested,** mostly against a slow, plain model on generated warps, in frames of three to eight
 corners:
-- The triangulation and the search for cures are any good. The proofs would allow a poor mesh to be
-  refused, so it's only tested that the mesh is Delaunay, that no fold is left that one flip would
-  cure, that folds with a flip each are all cured, that single cures come before chains of up to
-  three flips, and that good landmarks are accepted. Likewise that a convex frame is accepted.
+- The triangles are Delaunay, apart from flips that cure folds.
+- No fold is left that one flip would cure, and folds with a flip each are all cured. Single flips
+  are tried before chains of up to three.
 - The folds that a refusal blames were there before any flip.
-- Equal positions are `==`. The proofs say "at the same position", and `==` also needs numbers to be
-  in their lowest terms, which relies on std's unproved `gcd`. The claims on frames and refusals
-  compare points by `==`.
+- Two points at the same position are `==`, which relies on std's unproved `gcd`. Landings and
+  round trips are proved by position, but the rules on frames and refusals compare points by `==`.
 - The vertices that are added to a polyline come in order along it, and none is needless.
-- A trimmed line has one part for each visit, in your order and running your way. The parts keep
-  your own vertices, and a cut adds no needless one.
+- A trimmed line has one part for each visit, running your way, and a cut adds no needless vertex.
 - `pieces` lists the warp's triangles, and the order of the landmarks doesn't change them.
 - The partners of a fitted frame's other corners, and when a frame fails and with which error.
 - A check's expected targets, which landmarks have none, and the order of its list. A landmark's own
@@ -247,6 +247,5 @@ corners:
 - The order of the landmarks changes no miss, nor which are dropped.
 - A closed outline gives the same frame as an open one.
 - `rectangle`, and reading, printing and converting numbers.
-- The work of a build keeps roughly in proportion to its landmarks, and trimming a line is about
-  as much work as warping one.
-- Every call ends, and none panics on valid input. That includes passing the check above.
+- The work of a build keeps roughly in proportion to its landmarks. Trimming a line that weaves over
+  one edge is about as much work as warping one.
