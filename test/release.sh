@@ -1,17 +1,16 @@
 #!/bin/sh
-# Releases README.md's first example from a new project, as a user would.
+# A program proves the package's claims again when it's released, and doesn't get proofs/found/.
+# So a proof that passes here can still fail there. This program relies on all that any could.
 set -eu
 
-package=$PWD
-work=$(mktemp -d)
-trap 'rm -rf "$work"' EXIT
-
-cd "$work"
-stet new app tool empty > /dev/null
-cd app
-awk '/^```/ { inside = /stet/ && ++n == 1; next } inside' "$package/README.md" > src/main.stet
-stet add "$package" local/rubbersheet > /dev/null
-stet release
-test "$(out/app)" = "(20/3, 4/3)
-(6, 2)
-[(0, 3), (4, 2), (10, 2), (12, 3)]"
+sh test/release/expect.sh "5/2 2.5 1
+(2, 6)
+4
+(20/3, 4/3) (6, 6)
+[(0, 3), (4, 2), (10, 2), (12, 3)]
+[(0, 3), (7/2, 7/2), (6, 3)]
+[[(0, 3), (4, 2), (7, 2)]]
+[[(6, 6), (12, 6)]]
+(1, 0)
+5
+[0, 1, 2, 3]" < test/release/every_call.stet
