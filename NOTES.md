@@ -30,6 +30,7 @@
 12. Trimming a line that's wholly inside the frame gives just the vertices that the ordinary call
     does, with none left off.
 13. Trimming never silently loses a part of my line that's on the sheet.
+14. A program that uses any of the package's calls can be released, with nothing copied into it.
 
 ## Other rules
 - A frame's corners have partners, as landmarks do. The user pins them, gives them, or has them

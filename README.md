@@ -247,5 +247,6 @@ corners:
 - The order of the landmarks changes no miss, nor which are dropped.
 - A closed outline gives the same frame as an open one.
 - `rectangle`, and reading, printing and converting numbers.
+- A program that makes every call can be released, and so can each example on this page.
 - The work of a build keeps roughly in proportion to its landmarks. Trimming a line that weaves over
   one edge is about as much work as warping one.

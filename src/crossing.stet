@@ -42,6 +42,9 @@ pub proof fn crosses_at_exit(
     leaves_between_corners(sense, a, b, c, start, end, known)
   }
 
+  // The search is long without these two steps.
+  prove crossing.is_mean(start, end, weights) by { cases sense == 1 }
+  prove mean_depth(sense, a, b, start, end, weights) == 0
   side_of_mean(sense, a, b, start, end, weights, crossing)
   side_of_mean(sense, b, c, start, end, weights, crossing)
   side_of_mean(sense, c, a, start, end, weights, crossing)
@@ -105,14 +108,27 @@ proof fn leaves_between_corners(
   claim mean_depth(sense, c, a, start, end, weights) >= 0
 
   // If `end` is beyond a second edge, the corner between the two is on the right side of the line.
-  prove mean_depth(sense, b, c, start, end, weights)
-    == area_along(sense, a, b, c) * area_along(sense, start, end, b)
-  prove mean_depth(sense, c, a, start, end, weights)
-    == -(area_along(sense, a, b, c) * area_along(sense, start, end, a))
+  depth_at_crossing(a, b, c, start, end)
+  size = area_along(sense, a, b, c)
+  (past_a, past_b) = (area_along(sense, start, end, a), area_along(sense, start, end, b))
+  prove mean_depth(sense, b, c, start, end, weights) == past_b * size by { cases sense == 1 }
+  prove mean_depth(sense, c, a, start, end, weights) == -(past_a * size) by { cases sense == 1 }
+  sign_of_product(past_a, size)
+  sign_of_product(past_b, size)
 
   // If it isn't, the line stays on that edge's inner side from the known point on.
   stays_inside(known, weights, area_along(sense, b, c, start), area_along(sense, b, c, end))
   stays_inside(known, weights, area_along(sense, c, a, start), area_along(sense, c, a, end))
+}
+
+// Where a line crosses the one through a and b, its depths in the other two edges say how it passes
+// b and a. It's plain algebra, but with `sense` in it the search is long, and can run out in a
+// program that imports the package.
+proof fn depth_at_crossing(a: Point, b: Point, c: Point, start: Point, end: Point) {
+  claim area(a, b, start) * area(b, c, end) - area(a, b, end) * area(b, c, start)
+    == area(a, b, c) * area(start, end, b)
+  claim area(a, b, start) * area(c, a, end) - area(a, b, end) * area(c, a, start)
+    == -(area(a, b, c) * area(start, end, a))
 }
 
 proof fn stays_inside(known: Weights, later: Weights, at_start: Int, at_end: Int) {

@@ -4,7 +4,7 @@ set -eu
 
 example() {
   awk -v wanted="$1" '/^```/ { inside = /stet/ && ++n == wanted; next } inside' README.md |
-    sh test/release/expect.sh "$2"
+    sh tests/release/expect.sh "$2"
 }
 
 test "$(grep -c '^```stet' README.md)" = 3

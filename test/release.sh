@@ -3,7 +3,7 @@
 # So a proof that passes here can still fail there. This program relies on all that any could.
 set -eu
 
-sh test/release/expect.sh "5/2 2.5 1
+sh tests/release/expect.sh "5/2 2.5 1
 (2, 6)
 4
 (20/3, 4/3) (6, 6)
@@ -13,4 +13,4 @@ sh test/release/expect.sh "5/2 2.5 1
 [[(6, 6), (12, 6)]]
 (1, 0)
 5
-[0, 1, 2, 3]" < test/release/every_call.stet
+[0, 1, 2, 3]" < tests/release/every_call.stet

@@ -14,5 +14,5 @@ cd app
 mv ../main.stet src/main.stet
 stet add "$package" local/rubbersheet > /dev/null
 stet release
-out/app > ../printed
+out/main > ../printed
 printf '%s\n' "$1" | diff - ../printed
