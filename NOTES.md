@@ -1,11 +1,7 @@
 # Notes
 
 ## Open questions
-- **What should trimming give for a line that leaves the sheet and comes back?** The ticket speaks
-  of "the warped line", and none of its cases comes back. One list of vertices would have to lose a
-  part (against rule 13), or bridge the gap with a segment that I never drew (against rule 6). So
-  trimming gives a list of parts, one for each visit to the sheet. Each of the ticket's cases has
-  one part, or none.
+None.
 
 ## What must always hold
 1. Every landmark lands exactly on its partner, in both directions.
@@ -60,9 +56,9 @@
   gets a vertex only at each landmark that it passes through.
 - A polyline that's warped there and back keeps the vertices that were added, which are on the
   original line.
-- A trimmed line starts a new part each time that it comes back to the sheet, even at the very point
-  where it left, and even if it only touches. The first and last parts of a closed shape aren't
-  joined.
+- A trimmed line has one part for each visit to the sheet, which the owner has settled. It starts a
+  new part even if it comes back at the very point where it left, and even if it only touches. The
+  first and last parts of a closed shape aren't joined.
 - A vertex that's outside and repeated is listed as left off each time.
 - A number in text is a whole number, a decimal or a ratio, with no exponent and no spaces.
 - Where four or more sources share a circle, not counting corners, a check's triangles there all
