@@ -83,3 +83,18 @@ pub fn dented() -> List<Landmark> {
 pub fn just_three() -> List<Landmark> {
   [landmark(2, 2, 2, 2), landmark(10, 2, 10, 2), landmark(6, 10, 6, 11)]
 }
+
+// These are along one road across square 1000, and their best fit mirrors the map.
+pub fn one_road() -> List<Landmark> {
+  [
+    landmark(300, 501, 300, 499),
+    landmark(700, 501, 700, 499),
+    landmark(100, 500, 100, 500),
+    landmark(500, 500, 500, 500),
+    landmark(900, 500, 900, 500),
+  ]
+}
+
+pub fn staying(sources: [Point]) -> List<Landmark> {
+  sources.map(source => Landmark { source, target: source })
+}

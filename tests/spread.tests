@@ -1,0 +1,41 @@
+// A frame is only fitted to landmarks that are spread widely enough to settle its corners.
+
+import rubbersheet {
+  Fraction, Frame, FrameError, Framing, Point, Warp, check_landmarks, rectangle, weed_landmarks,
+}
+import ./scenes { landmark, points }
+import ./surveys { one_road, square, staying }
+
+test "landmarks along one road can't be fitted, checked or weeded" {
+  expect Frame.fitted(square(1000), one_road()) fails :no_fit
+
+  framing = Framing.corners(square(1000))
+  findings = check_landmarks(framing, one_road())
+  expect findings.map(finding => finding.index) == [2, 0, 3, 1, 4]
+  expect findings.all(finding => finding.miss is none)
+  expect weed_landmarks(framing, one_road(), Fraction(5)) fails FrameError.no_fit
+}
+
+test "nor can a frame be fitted to a slanting road" {
+  road = points([(100, 100), (300, 301), (500, 500), (700, 701), (900, 900)])
+  expect Frame.fitted(square(1000), staying(road)) fails :no_fit
+}
+
+test "one landmark off the road settles the frame, and isn't weeded out" {
+  landmarks = one_road() + [landmark(500, 900, 500, 900)]
+  warp = Warp(Frame.fitted(square(1000), landmarks), landmarks)
+  expect warp.forward(Point.at(500, 900)) == Point.at(500, 900)
+
+  framing = Framing.corners(square(1000))
+  findings = check_landmarks(framing, landmarks)
+  expect findings.map(finding => finding.index) == [2, 4, 3, 0, 1, 5]
+  expect findings.map(finding => finding.miss is none) == [false, false, false, false, false, true]
+  expect weed_landmarks(framing, landmarks, Fraction(5)).kept == [0, 1, 2, 3, 4, 5]
+}
+
+test "a corner may be just 100 standard deviations away, and a repeated landmark counts once" {
+  landmarks = staying(points([(1, 1), (-1, 1), (-1, -1), (1, -1), (1, 1)]))[..each(4, 5)]
+  corners = rectangle(Point.at(-60, -80), Point.at(60, 80))
+  expect Frame.fitted(corners, landmarks).corners() == Frame.pinned(corners).corners()
+  expect Frame.fitted(rectangle(Point.at(-60, -80), Point.at(61, 80)), landmarks) fails :no_fit
+}
