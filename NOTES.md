@@ -27,6 +27,8 @@ None.
     does, with none left off.
 13. Trimming never silently loses a part of my line that's on the sheet.
 14. A program that uses any of the package's calls can be released, with nothing copied into it.
+15. I never get a fitted frame with a corner more than 100 standard deviations from the mean of its
+    landmarks' sources, along any direction.
 
 ## Other rules
 - A frame's corners have partners, as landmarks do. The user pins them, gives them, or has them
@@ -49,8 +51,9 @@ None.
   starts or which way it runs.
 - A landmark that's repeated, or that equals a corner of the frame and its partner, counts once. If
   it offends, each of its indexes is listed.
-- A warp needs no landmarks. A fitted frame needs three that aren't in line, and its fit counts a
-  repeated landmark once.
+- A warp needs no landmarks, and a fitted frame needs at least three.
+- A fit and its standard deviations count a repeated landmark once, but count each of two that share
+  only a source. The limit of 100 applies even to a corner that's a landmark's source.
 - A polyline keeps all of its own vertices, even repeated ones, and an empty one maps to an empty one.
 - A line gets a vertex at each crossing even if it doesn't bend there. One that runs along an edge
   gets a vertex only at each landmark that it passes through.

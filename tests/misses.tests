@@ -6,7 +6,9 @@ import rubbersheet {
 }
 import ./model
 import ./scenes { landmark, pinned_square, points }
-import ./surveys { careless, dented, disputed, just_three, mistyped, one_moved_to, square }
+import ./surveys {
+  careless, dented, disputed, each_survey, just_three, mistyped, one_moved_to, square,
+}
 
 fn check_in_square(side: Int, landmarks: [Landmark]) -> List<Finding> {
   check_landmarks(:frame(pinned_square(side)), landmarks)
@@ -115,7 +117,7 @@ test "where corners share a circle with landmarks, the check cuts it as the othe
 }
 
 test "a check is the model's" (seed: Int) {
-  (framing, landmarks) = careless(seed)
+  (framing, landmarks) = each_survey(seed)
   findings = check_landmarks(framing, landmarks)
   expect findings.map(finding => finding.index).sorted() == List.filled_by(landmarks.size, i => i)
   for i, finding in findings {

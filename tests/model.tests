@@ -202,7 +202,46 @@ pub fn fitted(outline: [Point], landmarks: [Landmark]) -> List<Landmark> fails F
   }
 
   if not is_convex(partners) { fail :target_not_convex }
+  sources = different.map(pair => pair.source)
+  if outline.any(corner => is_far_along(farthest_way(sources, corner), sources, corner)) {
+    fail :no_fit
+  }
+
   List.filled_by(outline.size, i => Landmark { source: outline[i], target: partners[i] })
+}
+
+// Whether p is more than 100 standard deviations from the mean of the sources, along a direction.
+pub fn is_far_along(way: Point, sources: [Point], p: Point) -> Bool {
+  along = deviation(way, sources, p)
+  along.mul(along).compare(covariance(way, way, sources).mul(Fraction(100 * 100))) > 0
+}
+
+// Returns the direction along which p is the most standard deviations from the sources.
+fn farthest_way(sources: [Point], p: Point) -> Point {
+  (east, north) = (Point.at(1, 0), Point.at(0, 1))
+  (x, y) = (deviation(east, sources, p), deviation(north, sources, p))
+  both = covariance(east, north, sources)
+  Point(
+    covariance(north, north, sources).mul(x).sub(both.mul(y)),
+    covariance(east, east, sources).mul(y).sub(both.mul(x)),
+  )
+}
+
+fn covariance(one: Point, other: Point, sources: [Point]) -> Fraction {
+  means = [one, other].map(way => mean(sources.map(p => dot(way, p))))
+  mean(sources.map(p => dot(one, p).sub(means[0]).mul(dot(other, p).sub(means[1]))))
+}
+
+fn deviation(way: Point, sources: [Point], p: Point) -> Fraction {
+  dot(way, p).sub(mean(sources.map(source => dot(way, source))))
+}
+
+fn dot(p: Point, q: Point) -> Fraction { p.x().mul(q.x()).add(p.y().mul(q.y())) }
+
+fn mean(numbers: [Fraction]) -> Fraction {
+  var total = Fraction(0)
+  for n in numbers { total = total.add(n) }
+  quotient(total, Fraction(numbers.size))
 }
 
 // Returns where the least-squares fit takes p. That's the mean of where each three landmarks would

@@ -1,7 +1,7 @@
 // Landmarks with mistakes among them, to be checked and weeded.
 
 import random
-import rubbersheet { Framing, Landmark, Point, rectangle }
+import rubbersheet { Fraction, Framing, Landmark, Point, rectangle }
 import ./scenes { Scene, landmark }
 
 // Returns a frame or its corners, and landmarks that are as careless as can be. Some are repeated,
@@ -30,6 +30,32 @@ pub fn careless(seed: Int) -> (Framing, List<Landmark>) {
   (corners, start) = (scene.shape.corners(), rng.below(3))
   rotated = corners[start..] + corners[..start]
   (:corners(if rng.below(2) == 0 { rotated } else { rotated.reversed() }), landmarks)
+}
+
+// Returns landmarks along a road that runs any way across square 1000, or bunched on it. They stray
+// from it by about as much as a fit needs. Some are repeated, share a source, or sit on a corner.
+pub fn roadside(seed: Int) -> List<Landmark> {
+  var rng = random.new(seed)
+  (east, north, wobble) = (rng.between(-9, 9), rng.between(-9, 9), 20 * rng.between(1, 6))
+  var landmarks = List.filled_by(rng.between(3, 6), _ => {
+    along = rng.between(-50, 50)
+    x = Fraction(3 * (500 + east * along) + rng.between(-wobble, wobble), 3)
+    y = Fraction(4 * (500 + north * along) + rng.between(-wobble, wobble), 4)
+    Landmark { source: Point(x, y), target: Point(x, y.add(Fraction(rng.between(-2, 2)))) }
+  })
+
+  if rng.below(2) == 0 { landmarks.push(landmarks[0]) }
+  if rng.below(4) == 0 {
+    landmarks.push(Landmark { ..landmarks[1], target: landmarks[2].target })
+  }
+
+  if rng.below(4) == 0 { landmarks.push(landmark(0, 0, rng.below(2) * 900, 0)) }
+  landmarks
+}
+
+// Returns a careless survey, and then one along a road.
+pub fn each_survey(seed: Int) -> (Framing, List<Landmark>) {
+  if each(true, false) { careless(seed) } else { (:corners(square(1000)), roadside(seed)) }
 }
 
 pub fn square(side: Int) -> List<Point> { rectangle(Point.at(0, 0), Point.at(side, side)) }

@@ -7,7 +7,9 @@ import rubbersheet {
 }
 import ./model
 import ./scenes { landmark, pinned_square, points, refusal_of }
-import ./surveys { careless, dented, disputed, just_three, mistyped, one_moved_to, square }
+import ./surveys {
+  careless, dented, disputed, each_survey, just_three, mistyped, one_moved_to, square,
+}
 
 fn weed_pinned(side: Int, landmarks: [Landmark], tolerance: Int) -> Weeded {
   weed_landmarks(:frame(pinned_square(side)), landmarks, Fraction(tolerance))
@@ -144,7 +146,7 @@ fn each_tolerance() -> Fraction { Fraction(each(1, 3, 1_000), 2) }
 test "weeding follows the steps, and leaves landmarks that pass a check and give its warp" (
   seed: Int,
 ) {
-  (framing, landmarks) = careless(seed)
+  (framing, landmarks) = each_survey(seed)
   tolerance = each_tolerance()
   expected = by_hand(framing, landmarks, tolerance) catch error {
     expect weed_landmarks(framing, landmarks, tolerance) fails FrameError(given) and given == error
