@@ -53,6 +53,13 @@ refused as outside the frame or off its edge. The frame fails with `:no_fit` if 
 few or in line, or their fit flattens the sheet, and otherwise with `:target_not_convex` if the
 partners aren't a convex polygon.
 
+Landmarks along one road, or in one small patch, can't settle a frame. So one that would otherwise
+be fitted also fails with `:no_fit` if, along any direction, **a corner is more than 100 standard
+deviations from the mean of the landmarks' sources.** That's measured exactly, on the source, and
+just 100 is fine. A repeated landmark counts once, and the variance divides by the count. The rule
+applies in checking and weeding too. To meet it, spread the landmarks over the sheet, or give the
+corners' partners with `Frame(corners)`. A fit that passes can still be poor far from its landmarks.
+
 A `Refusal` has the indexes of the offending `landmarks`, and the first of these `reason`s to apply:
 
 | Reason | The landmarks that are listed |
@@ -191,6 +198,8 @@ and landmarks are accepted, is only tested.
   you gave it.
 - A fitted frame has just the corners that you gave it. Where the landmarks on a corner agree about
   its target, that's the corner's partner, so they're inside the frame on both sides.
+- No corner of a fitted frame is more than 100 standard deviations from the mean, along any
+  direction. Working out the mean and the variances of the sources is only tested.
 - A point or a polyline is reported as outside exactly when it, or one of its vertices, is beyond an
   edge of the frame. `Outside` lists all of those points and no others, in order.
 - Trimming cuts a line into parts that pass through every point of it that's within the frame, and

@@ -3,6 +3,7 @@
 import big { Integer }
 import ./fraction { divide_exactly }
 import ./point { Point }
+import ./spread { Spread }
 
 // A number for each of a source's x, its y and the constant 1.
 type Row = [Integer; 3]
@@ -59,6 +60,19 @@ pub fn Sums.fit(self) -> Fit? {
     x: [dot(per_x, target_x), dot(per_y, target_x), dot(at_origin, target_x)],
     y: [dot(per_x, target_y), dot(per_y, target_y), dot(at_origin, target_y)],
     scale: determinant,
+  }
+}
+
+// Returns how the sources are spread.
+pub fn Sums.spread(self) -> Spread {
+  ([xx, xy, x], [_, yy, y], [_, _, count]) = (@rows[0], @rows[1], @rows[2])
+  Spread {
+    scale: count,
+    mean_x: x,
+    mean_y: y,
+    variance_x: xx.mul(count).sub(x.mul(x)),
+    variance_y: yy.mul(count).sub(y.mul(y)),
+    covariance: xy.mul(count).sub(x.mul(y)),
   }
 }
 

@@ -79,7 +79,8 @@ pub fn Frame.pinned(corners: [Point]) -> Frame fails FrameError {
 // Makes a frame from its corners on the source. A corner that's a landmark's source takes that
 // landmark's target, unless the landmarks there disagree. The other partners come from the one
 // affine transform that fits all the landmarks best. Leave a margin around those that aren't on a
-// corner, or one that strays from that fit may land outside the frame.
+// corner, or one that strays from that fit may land outside the frame. No corner may be more than
+// 100 standard deviations from the mean of the landmarks' sources, along any direction.
 pub fn Frame.fitted(corners: [Point], landmarks: [Landmark]) -> Frame fails FrameError {
   claim if succeeds {
     every p: Point { result.source.corners.has(p) == corners.has(p) }
@@ -102,6 +103,10 @@ pub fn Frame.fitted(corners: [Point], landmarks: [Landmark]) -> Frame fails Fram
     }
   }
 
+  claim if succeeds {
+    every p in corners { sums_of(landmarks).spread().is_near(p) }
+  }
+
   Frame.from_sums(corners, sums_of(landmarks), landmarks)
 }
 
@@ -121,6 +126,10 @@ internal fn Frame.from_sums(corners: [Point], sums: Sums, landmarks: [Landmark])
     }
   }
 
+  claim if succeeds {
+    every p in corners { sums.spread().is_near(p) }
+  }
+
   fit = sums.fit() else fail :no_fit
 
   // An affine transform keeps a polygon convex, unless it flattens everything onto one line. That's
@@ -130,6 +139,11 @@ internal fn Frame.from_sums(corners: [Point], sums: Sums, landmarks: [Landmark])
 
   chosen = prefer_landmarks(estimates, landmarks)
   frame = Frame(chosen)
+
+  // This comes last, so that a frame which isn't convex fails for that.
+  spread = sums.spread()
+  if not corners.all(corner => spread.reaches(corner)) { fail :no_fit }
+
   prove every i in 0..corners.size {
     chosen[i].source == corners[i] and frame.has_corner(chosen[i])
   }
