@@ -8,7 +8,13 @@ import ./refusal { Reason }
 import ./warp { Warp }
 
 // `kept` has indexes in rising order, and `dropped` is in the order that the landmarks went.
-pub data Weeded { warp: Warp, frame: Frame, kept: List<Size>, dropped: List<Dropped> }
+pub data Weeded {
+  warp: Warp,
+  frame: Frame,
+  kept: List<Size>,
+  dropped: List<Dropped>,
+  unchecked: List<Size>,
+}
 
 // `miss` is the one that the landmark had when it was dropped.
 pub data Dropped { index: Size, reason: DropReason, miss: Miss? }
@@ -50,7 +56,7 @@ pub fn weed_landmarks(framing: Framing, landmarks: [Landmark], tolerance: Fracti
 
     remaining = pick(landmarks, kept)
     match judge(framing, remaining, tolerance) {
-      :accept(warp, frame) => return Weeded { warp, frame, kept, dropped }
+      :accept(warp, frame) => return Weeded { warp, frame, kept, dropped, unchecked: [] }
       :drop(finding, reason) => {
         is_copy = landmarks.map(pair => pair == remaining[finding.index])
         drop(edit kept, edit dropped, is_copy, reason, finding.miss)

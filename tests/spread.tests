@@ -32,7 +32,8 @@ test "one landmark off the road settles the frame, and isn't weeded out" {
   findings = check_landmarks(framing, landmarks)
   expect findings.map(finding => finding.index) == [2, 4, 3, 0, 1, 5]
   expect findings.map(finding => finding.miss is none) == [false, false, false, false, false, true]
-  expect weed_landmarks(framing, landmarks, Fraction(5)).kept == [0, 1, 2, 3, 4, 5]
+  weeded = weed_landmarks(framing, landmarks, Fraction(5))
+  expect weeded.kept == [0, 1, 2, 3, 4, 5] and weeded.unchecked == [5]
 }
 
 test "a corner may be just 100 standard deviations away, and a repeated landmark counts once" {

@@ -8,7 +8,7 @@ import rubbersheet {
 import ./model
 import ./scenes { landmark, pinned_square, points, refusal_of }
 import ./surveys {
-  careless, dented, disputed, each_survey, just_three, mistyped, one_moved_to, square,
+  careless, dented, disputed, each_survey, just_three, mistyped, one_moved_to, square, staying,
 }
 
 fn weed_pinned(side: Int, landmarks: [Landmark], tolerance: Int) -> Weeded {
@@ -93,6 +93,29 @@ test "landmarks with no miss are kept, if they're enough to fit a frame to" {
   expect weeded.frame.corners()[2]
     == Landmark { source: Point.at(12, 12), target: Point(Fraction(12), Fraction(53, 4)) }
   expect weed_fitted(12, just_three()[..2], 0) fails FrameError.no_fit
+}
+
+// In square 100, the first is a typo.
+fn one_typo_in_five() -> List<Landmark> {
+  [landmark(90, 60, 10, 80)] + staying(points([(70, 20), (40, 80), (10, 10), (70, 60)]))
+}
+
+test "a typo that's kept because it can't be checked is listed, and so is each copy of a landmark" {
+  weeded = weed_fitted(100, one_typo_in_five(), 1)
+  expect weeded.dropped.map(gone => (gone.index, gone.reason)) == [(3, :too_far), (1, :too_far)]
+  expect weeded.kept == [0, 2, 4] and weeded.unchecked == [0, 2, 4]
+
+  repeated = weed_fitted(100, one_typo_in_five() + [landmark(40, 80, 40, 80)], 1)
+  expect repeated.kept == [0, 2, 4, 5] and repeated.unchecked == [0, 2, 4, 5]
+
+  pinned = weed_pinned(100, one_typo_in_five(), 1)
+  expect pinned.kept == [1, 2, 3, 4] and pinned.unchecked == []
+}
+
+test "a landmark is unchecked if it has no miss at the end, whether or not it had at the start" {
+  expect weed_fitted(12, dented(), 1).unchecked == []
+  weeded = weed_fitted(12, just_three(), 1)
+  expect weeded.dropped == [] and weeded.unchecked == [0, 1, 2]
 }
 
 test "corners that aren't convex fail, unless the tolerance has already" {
