@@ -29,6 +29,8 @@ None.
 14. A program that uses any of the package's calls can be released, with nothing copied into it.
 15. I never get a fitted frame with a corner more than 100 standard deviations from the mean of its
     landmarks' sources, along any direction.
+16. Each landmark that weeding keeps either has a miss within my tolerance when I check them again,
+    or is listed as unchecked, and never both.
 
 ## Other rules
 - A frame's corners have partners, as landmarks do. The user pins them, gives them, or has them

@@ -44,6 +44,12 @@ pub fn weed_landmarks(framing: Framing, landmarks: [Landmark], tolerance: Fracti
       and check_landmarks(framing, survivors).all(finding => is_within(finding, tolerance))
   }
 
+  // So each kept landmark either has a miss within the tolerance or is unchecked, and never both.
+  claim if succeeds {
+    findings = check_landmarks(framing, pick(landmarks, result.kept))
+    are_unchecked(result.unchecked, result.kept, findings)
+  }
+
   if tolerance.compare(Fraction(0)) < 0 { fail NegativeTolerance {} }
   outline = framing.outline()
   var kept = List<Size>.filled_by(landmarks.size, index => index), dropped = List<Dropped>()
@@ -142,4 +148,14 @@ spec fn is_within(finding: Finding, tolerance: Fraction) -> Bool {
   (top, bottom) = (tolerance.numerator.value(), tolerance.denominator.value())
   miss.squared_length.numerator.value() * bottom * bottom
     <= top * top * miss.squared_length.denominator.value()
+}
+
+// Whether these are the kept indexes that have no miss in a check of the kept landmarks, and no
+// others, in rising order.
+spec fn are_unchecked(unchecked: [Size], kept: [Size], findings: [Finding]) -> Bool {
+  (every finding in findings {
+    kept.get(finding.index) is some(index) and unchecked.has(index) == (finding.miss is none)
+  })
+    and (every index in unchecked { kept.has(index) })
+    and every i in 1..unchecked.size { unchecked[i - 1] < unchecked[i] }
 }

@@ -190,6 +190,15 @@ test "weeding follows the steps, and leaves landmarks that pass a check and give
   }
 }
 
+test "a kept landmark is unchecked just when the model expects it nowhere" (seed: Int) {
+  (framing, landmarks) = each_survey(seed)
+  weeded = weed_landmarks(framing, landmarks, each_tolerance()) catch _ { return }
+  kept = weeded.kept.map(index => landmarks[index])
+  expect weeded.unchecked == weeded.kept.filter(index => {
+    model.expected_targets(framing, kept, landmarks[index].source).is_empty()
+  })
+}
+
 // Returns the dropped landmarks with their reasons and misses, or none if weeding fails.
 fn weeds(framing: Framing, landmarks: [Landmark], tolerance: Fraction) -> List<Text>? {
   weeded = weed_landmarks(framing, landmarks, tolerance) catch _ { return none }
