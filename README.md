@@ -134,12 +134,17 @@ fn main() {
   weeded = weed_landmarks(framing, landmarks, Fraction(5))
   for gone in weeded.dropped { Console.print("{gone.index}: {gone.reason.name}") }  // 4: too_far
   Console.print("{weeded.kept}")  // [0, 1, 2, 3, 5]
+  Console.print("{weeded.unchecked}")  // []
   Console.print("{weeded.warp.forward(Point.at(50, 40))}")  // (1100, 1920)
 }
 ```
 
 **The longest miss isn't always the mistake,** as when landmarks are few or bad ones are neighbors.
 Weeding can then drop a good landmark and keep a bad one, so look at what it dropped.
+
+**Look at `unchecked` too.** It lists the kept landmarks that the others couldn't check, and those
+may be wrong by any amount. An empty list is no guarantee: two mistakes that are close together
+vouch for each other, however many good landmarks there are.
 
 `check_landmarks` works even if the warp would be refused. It returns a `Finding` for each landmark,
 with its `index` and its `miss`. A `Miss` has the `expected` target, the `offset` (the target minus
@@ -166,7 +171,9 @@ source y, target x, target y and index.
 
 The copies of a repeated landmark go together, by index. The result has the `warp`, its `frame`, the
 `kept` indexes in rising order, and the `dropped` ones in the order that they went. Each of those
-has its `index`, its `reason` and the `miss` that it had then.
+has its `index`, its `reason` and the `miss` that it had then. `unchecked` has the kept indexes that
+have no miss if you check the kept landmarks again. It's in rising order, and lists each copy of a
+repeated landmark.
 
 ## Speed
 On one core, 100,000 scattered landmarks build in about 2 seconds and 250 MB, and a point then maps
@@ -215,8 +222,8 @@ and landmarks are accepted, is only tested.
 - Weeding fails with `NegativeTolerance` exactly when the tolerance is negative.
 - Weeding gives the very frame and warp that the kept landmarks would. Each index is either kept or
   dropped, once, and the kept ones are in rising order. Which landmarks it drops is only tested.
-- No kept landmark misses by more than the tolerance if they're checked again. One that has no miss
-  passes even if it's wrong, and none has a miss when just three are left in a fitted frame.
+- If the kept landmarks are checked again, each either has a miss within the tolerance or is listed
+  as unchecked, and never both. That list has no other index, and is in rising order.
 
 **Checked each time a warp is built,** on both sides: no triangle is inverted or flat, each edge has
 a triangle on its other side or lies along the frame, every landmark is a corner of a triangle, and

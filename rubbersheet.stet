@@ -45,7 +45,8 @@ pub fn check_landmarks(within: Framing, landmarks: [Landmark]) -> List<Finding> 
 }
 
 // Drops landmarks, the worst first, until none misses by more than the tolerance and the rest make
-// a warp. The tolerance is a distance on the target.
+// a warp. The tolerance is a distance on the target. Look at the result's `unchecked`, which lists
+// the kept landmarks that the others couldn't check.
 pub fn weed_landmarks(within: Framing, landmarks: [Landmark], tolerance: Fraction) -> Weeded
     fails NegativeTolerance | FrameError {
   weed.weed_landmarks(within, landmarks, tolerance)

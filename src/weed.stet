@@ -8,6 +8,7 @@ import ./refusal { Reason }
 import ./warp { Warp }
 
 // `kept` has indexes in rising order, and `dropped` is in the order that the landmarks went.
+// `unchecked` has those of `kept` that the others give no miss, so they may be wrong by any amount.
 pub data Weeded {
   warp: Warp,
   frame: Frame,
@@ -62,7 +63,10 @@ pub fn weed_landmarks(framing: Framing, landmarks: [Landmark], tolerance: Fracti
 
     remaining = pick(landmarks, kept)
     match judge(framing, remaining, tolerance) {
-      :accept(warp, frame) => return Weeded { warp, frame, kept, dropped, unchecked: [] }
+      :accept(warp, frame, findings) => {
+        unchecked = find_unchecked(kept, findings)
+        return Weeded { warp, frame, kept, dropped, unchecked }
+      }
       :drop(finding, reason) => {
         is_copy = landmarks.map(pair => pair == remaining[finding.index])
         drop(edit kept, edit dropped, is_copy, reason, finding.miss)
@@ -93,7 +97,21 @@ fn pick(landmarks: [Landmark], indexes: [Size]) -> List<Landmark> {
   indexes.map(index => landmarks[index])
 }
 
-type Verdict = accept(Warp, Frame) | drop(Finding, DropReason)
+// The findings are from a check of the kept landmarks, so their indexes are places in `kept`.
+fn find_unchecked(kept: [Size], findings: [Finding]) -> List<Size> {
+  claim if is_rising(kept) and lists_each_once(findings, kept.size) {
+    are_unchecked(result, kept, findings)
+  }
+
+  // No landmark has two findings, so none both has a miss and lacks one.
+  prove if lists_each_once(findings, kept.size) { findings.all_distinct(finding => finding.index) }
+
+  without_miss = findings.filter(finding => finding.miss is none)
+  indexes = Set.of(without_miss.map(finding => kept[finding.index]))
+  kept.filter(index => indexes.has(index))
+}
+
+type Verdict = accept(Warp, Frame, List<Finding>) | drop(Finding, DropReason)
 
 // Builds the warp, or else picks the landmark that has to go next.
 fn judge(framing: Framing, landmarks: [Landmark], tolerance: Fraction) -> Verdict fails FrameError {
@@ -112,7 +130,7 @@ fn judge(framing: Framing, landmarks: [Landmark], tolerance: Fraction) -> Verdic
     return :drop(worst, drop_reason(refusal.reason))
   }
 
-  :accept(warp, frame)
+  :accept(warp, frame, findings)
 }
 
 fn is_too_far(finding: Finding, tolerance: Fraction) -> Bool {
@@ -137,9 +155,19 @@ spec fn is_split(count: Int, kept: [Size], dropped: [Dropped]) -> Bool {
     Int(kept.has(index)) + Int(gone.has(index)) == Int(index < count)
   })
     and gone.all_distinct(index => index)
-    and every i in 0..kept.size {
-      every j in 0..i { kept[j] < kept[i] }
-    }
+    and is_rising(kept)
+}
+
+spec fn is_rising(indexes: [Size]) -> Bool {
+  every i in 0..indexes.size {
+    every j in 0..i { indexes[j] < indexes[i] }
+  }
+}
+
+spec fn lists_each_once(findings: [Finding], count: Int) -> Bool {
+  every index: Size {
+    findings.count(finding => finding.index == index) == Int(index < count)
+  }
 }
 
 // Whether the finding has no miss, or one that's no longer than the tolerance.
@@ -157,5 +185,5 @@ spec fn are_unchecked(unchecked: [Size], kept: [Size], findings: [Finding]) -> B
     kept.get(finding.index) is some(index) and unchecked.has(index) == (finding.miss is none)
   })
     and (every index in unchecked { kept.has(index) })
-    and every i in 1..unchecked.size { unchecked[i - 1] < unchecked[i] }
+    and is_rising(unchecked)
 }

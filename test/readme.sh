@@ -25,4 +25,5 @@ example 3 "4 is (9900, 0) from (1100, 1920)
 2 is (-7840800/6443, 0) from (15314680/6443, 1840)
 4: too_far
 [0, 1, 2, 3, 5]
+[]
 (1100, 1920)"
