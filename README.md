@@ -178,7 +178,8 @@ repeated landmark.
 ## Speed
 On one core, 100,000 scattered landmarks build in about 2 seconds and 250 MB, and a point then maps
 in under 10 µs. Refusing 100,000 that were paired at random takes 13 seconds. Checking 10,000 takes
-about half a second, and weeding 20 mistakes from 1,000 about one, with a frame or with corners.
+about half a second, and weeding 200 mistakes from them about one, with a frame or with corners.
+Weeding 2,000 from 100,000 takes 15 to 20.
 
 Trimming a line of 100,000 vertices takes about 0.15 seconds, as warping one does, and 0.4 to 0.9 if
 every segment crosses the frame's edge. A gap between two parts costs about as much as a segment
@@ -194,8 +195,10 @@ Four things are slow:
 - **Fitting a frame to fractions with unrelated denominators,** such as another warp's results. The
   exact corners get longer with each landmark, so 1,000 take 2 to 5 seconds to fit and build, and
   300 take 1 to 4 to check. Whole numbers, decimals and floats aren't affected.
-- **Weeding out hundreds of landmarks.** Each drop is followed by a whole check, so dropping nearly
-  all of 1,000 takes 20 seconds.
+- **Weeding out hundreds of landmarks, in two cases.** A refusal is only found by trying to build
+  the warp, so dropping 200 of 10,000 that are within the tolerance takes 30 seconds if they fold,
+  and 5 to 9 if they clash. And if you give corners, each drop checks every landmark whose triangle
+  has one of them, so 200 of 10,000 take 12 to 17 seconds if all are on two roads or a ring.
 
 ## What's proved
 These hold for every call that ends without a panic. That every call does so, and that good frames
@@ -265,4 +268,5 @@ corners:
 - `rectangle`, and reading, printing and converting numbers.
 - A program that makes every call can be released, and so can each example on this page.
 - The work of a build keeps roughly in proportion to its landmarks. Trimming a line that weaves over
-  one edge is about as much work as warping one.
+  one edge is about as much work as warping one. Dropping a landmark that's too far, or that
+  clashes, is a fraction of the work of a check.

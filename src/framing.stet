@@ -38,6 +38,14 @@ pub fn Framer.new(framing: Framing, landmarks: [Landmark]) -> Framer {
   }
 }
 
+// Leaves one of the landmarks out for good.
+pub fn Framer.remove(edit self, pair: Landmark) {
+  if edit self is :fitting(fitting) {
+    fitting.sums.remove(pair.source, pair.target)
+    fitting.on_corners.retain(other => other != pair)
+  }
+}
+
 // `left_out` has each of the landmarks with one source, once. Returns none if the frame can't be
 // fitted without them.
 pub fn Framer.frame_without(self, left_out: [Landmark]) -> Frame? {

@@ -38,11 +38,11 @@ pub fn check_landmarks(framing: Framing, landmarks: [Landmark]) -> List<Finding>
   })
 
   // The sort is stable, so copies of a landmark stay in the order of their indexes.
-  findings.sort_with((a, b) => comes_before(a, b, landmarks))
+  findings.sort_with((a, b) => comes_before(landmarks[a.index], a.miss, landmarks[b.index], b.miss))
   findings
 }
 
-fn Miss.new(target: Point, expected: Point) -> Miss {
+internal fn Miss.new(target: Point, expected: Point) -> Miss {
   claim result.expected == expected and result.is_exact(target)
 
   offset = target.minus(expected)
@@ -53,16 +53,16 @@ spec fn Miss.is_exact(self, target: Point) -> Bool {
   @offset.is_step(@expected, target) and @offset.has_squared_length(@squared_length)
 }
 
-fn comes_before(a: Finding, b: Finding, landmarks: [Landmark]) -> Bool {
-  order = match (a.miss, b.miss) {
-    (some(one), some(other)) => one.squared_length.compare(other.squared_length)
+// Whether a check lists the one landmark before the other.
+pub fn comes_before(one: Landmark, miss: Miss?, other: Landmark, other_miss: Miss?) -> Bool {
+  order = match (miss, other_miss) {
+    (some(a), some(b)) => a.squared_length.compare(b.squared_length)
     (some(_), none) => 1
     (none, some(_)) => -1
     (none, none) => 0
   }
 
   if order != 0 { return order > 0 }
-  (one, other) = (landmarks[a.index], landmarks[b.index])
   if one.source != other.source { return one.source.precedes(other.source) }
   one.target.precedes(other.target)
 }

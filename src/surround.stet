@@ -12,18 +12,27 @@ import ./triangle { Triangle }
 // they share a circle, the choice doesn't depend on whether p is a vertex. The mesh has to be the
 // one that `triangulate` gave, and p has to be within the outline and not one of its corners.
 pub fn face_around(mesh: Mesh, sheet: Sheet, p: Point) -> Face {
-  neighbors = neighbors_of(mesh, sheet, p)
-  face = delaunay_face(sheet, neighbors, p)
-  if needs_corner_to_tie(sheet, face, neighbors) { rebuilt_face(mesh, sheet, p) } else { face }
+  around = Surround(mesh, sheet, p)
+  if around.tie.is_empty() { around.face } else { rebuilt_face(mesh, sheet, p) }
 }
 
-// Whether the face's circle has four or more points on it, but only if the corners are counted.
-fn needs_corner_to_tie(sheet: Sheet, face: Face, neighbors: [Size]) -> Bool {
+// All of that answer that depends only on the point's `neighbors`. If `tie` has any vertices, the
+// face that's wanted may be another triangle of those.
+pub data Surround { neighbors: List<Size>, face: Face, tie: List<Size> }
+
+pub fn Surround.new(mesh: Mesh, sheet: Sheet, p: Point) -> Surround {
+  neighbors = neighbors_of(mesh, sheet, p)
+  face = delaunay_face(sheet, neighbors, p)
+  Surround { tie: tie_with_corner(sheet, face, neighbors), neighbors, face }
+}
+
+// Returns the vertices on the face's circle if there are four or more, but only with the corners.
+fn tie_with_corner(sheet: Sheet, face: Face, neighbors: [Size]) -> List<Size> {
   corner_count = sheet.outline.corners.size
-  if neighbors.all(vertex => vertex >= corner_count) { return false }
+  if neighbors.all(vertex => vertex >= corner_count) { return [] }
   Triangle { a, b, c } = sheet.triangle(face)
   ring = neighbors.filter(vertex => circle_side(a, b, c, sheet.points[vertex]) == 0)
-  ring.size >= 4 and ring.count(vertex => vertex >= corner_count) < 4
+  if ring.size >= 4 and ring.count(vertex => vertex >= corner_count) < 4 { ring } else { [] }
 }
 
 // Such a tie has to go the way that it would in a warp of the other points. That depends on all of

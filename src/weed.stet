@@ -4,6 +4,7 @@ import ./fraction { Fraction }
 import ./frame { Frame, FrameError, Landmark }
 import ./framing { Framing }
 import ./misses { Finding, Miss, check_landmarks }
+import ./recheck { Recheck, Suspect }
 import ./refusal { Reason }
 import ./warp { Warp }
 
@@ -57,19 +58,26 @@ pub fn weed_landmarks(framing: Framing, landmarks: [Landmark], tolerance: Fracti
   is_outside = landmarks.map(pair => not outline.holds(pair.source))
   drop(edit kept, edit dropped, is_outside, :outside_frame, none)
 
+  var recheck = Recheck(framing, outline, pick(landmarks, kept), tolerance)
   loop {
     // Every index is accounted for, whichever round turns out to be the last.
     invariant is_split(landmarks.size, kept, dropped)
 
-    remaining = pick(landmarks, kept)
-    match judge(framing, remaining, tolerance) {
+    verdict: Verdict = if recheck.worst() is some(worst) {
+      :drop(worst, :too_far)
+    } else {
+      judge(framing, pick(landmarks, kept), tolerance, recheck)
+    }
+
+    match take verdict {
       :accept(warp, frame, findings) => {
         unchecked = find_unchecked(kept, findings)
         return Weeded { warp, frame, kept, dropped, unchecked }
       }
-      :drop(finding, reason) => {
-        is_copy = landmarks.map(pair => pair == remaining[finding.index])
-        drop(edit kept, edit dropped, is_copy, reason, finding.miss)
+      :drop(suspect, reason) => {
+        is_copy = landmarks.map(pair => pair == suspect.landmark)
+        drop(edit kept, edit dropped, is_copy, reason, suspect.miss)
+        recheck.remove(suspect.landmark)
       }
     }
   }
@@ -111,23 +119,23 @@ fn find_unchecked(kept: [Size], findings: [Finding]) -> List<Size> {
   kept.filter(index => indexes.has(index))
 }
 
-type Verdict = accept(Warp, Frame, List<Finding>) | drop(Finding, DropReason)
+type Verdict = accept(Warp, Frame, List<Finding>) | drop(Suspect, DropReason)
 
-// Builds the warp, or else picks the landmark that has to go next.
-fn judge(framing: Framing, landmarks: [Landmark], tolerance: Fraction) -> Verdict fails FrameError {
-  findings = check_landmarks(framing, landmarks)
-
-  // The longest miss is listed first, so if any is too far, that's the one that's found.
-  if findings.first_where(finding => is_too_far(finding, tolerance)) is some(worst) {
-    return :drop(worst, :too_far)
-  }
-
+// Builds the warp, or else picks the landmark that has to go next. `recheck` has these landmarks,
+// and has found none of them too far.
+fn judge(framing: Framing, landmarks: [Landmark], tolerance: Fraction, recheck: Recheck) -> Verdict
+    fails FrameError {
   frame = framing.frame_for(landmarks)
   warp = Warp(frame, landmarks) catch refusal {
-    listed = Set.of(refusal.landmarks)
-    worst = findings.first_where(finding => listed.has(finding.index))
+    worst = recheck.first_of(refusal.landmarks.map(index => landmarks[index]))
       else panic("a refusal lists a landmark")
     return :drop(worst, drop_reason(refusal.reason))
+  }
+
+  // A whole check has the last word, so the claims don't depend on `recheck`.
+  findings = check_landmarks(framing, landmarks)
+  if findings.first_where(finding => is_too_far(finding, tolerance)) is some(worst) {
+    return :drop(Suspect { landmark: landmarks[worst.index], miss: worst.miss }, :too_far)
   }
 
   :accept(warp, frame, findings)

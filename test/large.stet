@@ -207,7 +207,7 @@ fn main() {
   find_mistake("grid", :frame(frame()), grid(count))
   find_mistake("beside a road", :frame(frame()), [bulged(side / 2, side / 2)] + road(count))
 
-  // Weeding checks every landmark again after each drop, so its size doesn't follow the argument.
+  // Among more landmarks, a good one between two mistakes may go first. deadlines.stet has that.
   weed_mistakes("scattered", :frame(frame()), scattered(1_000))
   weed_mistakes("fitted", :corners(margin), scattered(1_000))
   weed_mistakes("fitted to floats", :corners(margin), as_floats(scattered(1_000)))
