@@ -1,6 +1,8 @@
 // The large jobs that have a time limit. Each has to give its exact answer within that limit.
 
-import rubbersheet { Fraction, Frame, Framing, Landmark, Point, rectangle, weed_landmarks }
+import rubbersheet {
+  Fraction, Frame, Framing, Landmark, Point, Trimmed, Warp, rectangle, weed_landmarks,
+}
 
 fn within<T, E>(limit: Duration, label: Str, work: fn() -> T fails E) -> T fails E {
   start = Clock.monotonic()
@@ -37,8 +39,50 @@ fn weed_matches(label: Str, framing: Framing, first: Size) {
   if not weeded.unchecked.is_empty() { panic("{weeded.unchecked} are unchecked") }
 }
 
+const side = 1_000_000_000
+
+fn points(pairs: [(Int, Int)]) -> List<Point> { pairs.map(((x, y)) => Point.at(x, y)) }
+
+fn repeated<T: Copy>(items: [T], times: Size) -> List<T> {
+  List.filled_by(items.size * times, i => items[i % items.size])
+}
+
+// The line clips two opposite corners in turn, and thousands of triangles lie between them.
+fn trim_far_parts() {
+  var sources = List<Point>()
+  for n in 400_000..side by 400_000 {
+    sources.append(points([(n, 0), (side, n), (n, side), (0, n)]))
+  }
+
+  frame = Frame.pinned(rectangle(Point.at(0, 0), Point.at(side, side)))
+  warp = Warp(frame, sources.map(source => Landmark { source, target: source }))
+  lap = points([
+    (-1000, 1000),
+    (2000, 1000),
+    (2000, -1000),
+    (side + 1000, -1000),
+    (side + 1000, side - 1000),
+    (side - 2000, side - 1000),
+    (side - 2000, side + 1000),
+    (-1000, side + 1000),
+  ])
+
+  near = points([(0, 1000), (2000, 1000), (2000, 0)])
+  far = points([(side, side - 1000), (side - 2000, side - 1000), (side - 2000, side)])
+  expected = Trimmed {
+    parts: repeated([near, far], 12_500),
+    left_off: repeated([0, 2, 3, 4, 6, 7].map(i => lap[i]), 12_500),
+  }
+
+  line = repeated(lap, 12_500)
+  forward = within(5s, "trimming forward", () => warp.forward_trimmed(line))
+  backward = within(5s, "trimming backward", () => warp.backward_trimmed(line))
+  if forward != expected or backward != expected { panic("the line was trimmed wrongly") }
+}
+
 fn main() {
   corners = rectangle(Point.at(-10_000, -10_000), Point.at(110_000, 110_000))
   weed_matches("weeding in a pinned frame", :frame(Frame.pinned(corners)), 4025)
   weed_matches("weeding with corners", :corners(corners), 3975)
+  trim_far_parts()
 }
