@@ -182,8 +182,7 @@ about half a second, and weeding 200 mistakes from them about one, with a frame 
 Weeding 2,000 from 100,000 takes 15 to 20.
 
 Trimming a line of 100,000 vertices takes about 0.15 seconds, as warping one does, and 0.4 to 0.9 if
-every segment crosses the frame's edge. A gap between two parts costs about as much as a segment
-across it would, so a line that comes back on the far side 25,000 times takes 2 seconds.
+every segment crosses the frame's edge. It doesn't matter how far apart its parts are.
 
 Four things are slow:
 - **Long, thin triangles.** Mapping a point then takes time in proportion to the landmarks: 5 to
@@ -268,5 +267,5 @@ corners:
 - `rectangle`, and reading, printing and converting numbers.
 - A program that makes every call can be released, and so can each example on this page.
 - The work of a build keeps roughly in proportion to its landmarks. Trimming a line that weaves over
-  one edge is about as much work as warping one. Dropping a landmark that's too far, or that
-  clashes, is a fraction of the work of a check.
+  one edge is about as much work as warping one, and the triangles between its parts add little.
+  Dropping a landmark that's too far, or that clashes, is a fraction of the work of a check.

@@ -4,6 +4,7 @@ import ./crossing
 import ./image { carries, carry_in, is_image }
 import ./mesh { Face, Mesh }
 import ./point { Point, intersection }
+import ./rim { Rim }
 import ./sheet { Sheet }
 import ./tiling { is_tiling }
 
@@ -13,12 +14,18 @@ pub fn carry_line(mesh: Mesh, from: Sheet, to: Sheet, line: [Point]) -> List<Poi
   claim is_traced(mesh, from, line, to, result)
 
   first = line.first() else return []
-  var face = from.locate(mesh, first)
-  carry_from(mesh, from, to, edit face, line)
+  carry_from(mesh, from, to, from.locate(mesh, first), line)
 }
 
-// Carries each of the parts of a trimmed line, none of which may be empty.
-pub fn carry_parts(mesh: Mesh, from: Sheet, to: Sheet, parts: [List<Point>]) -> List<List<Point>> {
+// Carries each of the parts of a trimmed line. None may be empty, and all but the first have to
+// start on the outline.
+pub fn carry_parts(
+  mesh: Mesh,
+  rim: Rim,
+  from: Sheet,
+  to: Sheet,
+  parts: [List<Point>],
+) -> List<List<Point>> {
   proved require is_tiling(mesh, from), to.is_unfolded(mesh)
   claim are_traced(mesh, from, parts, to, result)
   claim if parts is [only] {
@@ -26,25 +33,25 @@ pub fn carry_parts(mesh: Mesh, from: Sheet, to: Sheet, parts: [List<Point>]) -> 
   }
 
   first = parts.first() else return []
-  var face = from.locate(mesh, first[0])
-  var images: List<List<Point>> = [carry_from(mesh, from, to, edit face, first)]
+  var images: List<List<Point>> = [carry_line(mesh, from, to, first)]
   for i in 1..parts.size {
-    // A line usually comes back near where it left. Locating each part afresh would be hundreds of
-    // times slower among thin triangles.
-    before = parts[i - 1]
-    face = from.walk(mesh, face, before[before.size - 1], parts[i][0])
-    images.push(carry_from(mesh, from, to, edit face, parts[i]))
+    // Locating a part afresh, or walking from the one before, may cross thousands of triangles.
+    // This walk takes no step, and spares the claims from relying on the rim.
+    start = parts[i][0]
+    face = from.walk(mesh, rim.entrance(mesh, from, parts[i]), start, start)
+    images.push(carry_from(mesh, from, to, face, parts[i]))
   }
 
   images
 }
 
-// `face` holds the line's first vertex, and is moved to one that holds its last.
-fn carry_from(mesh: Mesh, from: Sheet, to: Sheet, edit face: Face, line: [Point]) -> List<Point> {
+// `first` holds the line's first vertex.
+fn carry_from(mesh: Mesh, from: Sheet, to: Sheet, first: Face, line: [Point]) -> List<Point> {
   proved require is_tiling(mesh, from), to.is_unfolded(mesh)
-  proved require line.first() is some(first) and from.is_in_face(mesh, face, first)
-  claim is_traced(mesh, from, line, to, result) and mesh.has(face)
+  proved require line.first() is some(start) and from.is_in_face(mesh, first, start)
+  claim is_traced(mesh, from, line, to, result)
 
+  var face = first
   var vertices: List<Point> = [carry_in(mesh, face, from, to, line[0])]
   for i in 1..line.size {
     // The line has been traced as far as the start of this segment.

@@ -10,11 +10,12 @@ import ./mesh { Face, Mesh }
 import ./point { Point }
 import ./polyline { are_traced, is_traced }
 import ./refusal { Refusal, is_screened_out, passes_screen, screen }
+import ./rim { Rim }
 import ./sheet { Sheet }
 import ./tiling { check_tiling, is_tiling }
 import ./trim { Trimmed, any_passes_through, passes_through, trim }
 
-pub type Warp { mesh: Mesh, source: Sheet, target: Sheet }
+pub type Warp { mesh: Mesh, rim: Rim, source: Sheet, target: Sheet }
   // The triangles tile the frame on both sides, and none is inverted or flat.
   claim is_tiling(@mesh, @source) and is_tiling(@mesh, @target)
 
@@ -68,7 +69,7 @@ pub fn Warp.new(frame: Frame, landmarks: [Landmark]) -> Warp fails Refusal {
     image.vertex_is_carried(mesh, source, target, vertex)
   }
 
-  Warp { mesh, source, target }
+  Warp { rim: Rim(mesh, source.outline.corners.size), mesh, source, target }
 }
 
 // Whether a triangle takes the one point to the other. proved.stet has what follows from that.
@@ -181,7 +182,7 @@ fn map_line(mesh: Mesh, from: Sheet, to: Sheet, line: [Point]) -> List<Point> fa
 pub fn Warp.forward_trimmed(self, line: [Point]) -> Trimmed {
   claim is_trimmed(@mesh, @source, line, @target, result)
 
-  map_trimmed(@mesh, @source, @target, line)
+  map_trimmed(@mesh, @rim, @source, @target, line)
 }
 
 // Maps the parts of a polyline that are within the frame on the target, as `forward_trimmed` does
@@ -189,15 +190,15 @@ pub fn Warp.forward_trimmed(self, line: [Point]) -> Trimmed {
 pub fn Warp.backward_trimmed(self, line: [Point]) -> Trimmed {
   claim is_trimmed(@mesh, @target, line, @source, result)
 
-  map_trimmed(@mesh, @target, @source, line)
+  map_trimmed(@mesh, @rim, @target, @source, line)
 }
 
-fn map_trimmed(mesh: Mesh, from: Sheet, to: Sheet, line: [Point]) -> Trimmed {
+fn map_trimmed(mesh: Mesh, rim: Rim, from: Sheet, to: Sheet, line: [Point]) -> Trimmed {
   proved require is_tiling(mesh, from), to.is_unfolded(mesh)
   claim is_trimmed(mesh, from, line, to, result)
 
   Trimmed { parts, left_off } = trim(from.outline, line)
-  Trimmed { parts: polyline.carry_parts(mesh, from, to, parts), left_off }
+  Trimmed { parts: polyline.carry_parts(mesh, rim, from, to, parts), left_off }
 }
 
 // Whether the result lists the vertices that are outside, and has the true images of some parts
