@@ -42,8 +42,10 @@ pub proof fn crosses_at_exit(
     leaves_between_corners(sense, a, b, c, start, end, known)
   }
 
-  // The search is long without these two steps.
-  prove crossing.is_mean(start, end, weights) by { cases sense == 1 }
+  // Negating both weights leaves the mean where it is.
+  prove crossing.is_mean(start, end, weights)
+
+  // That mean is in line with the edge. The search is long without this step and the last.
   prove mean_depth(sense, a, b, start, end, weights) == 0
   side_of_mean(sense, a, b, start, end, weights, crossing)
   side_of_mean(sense, b, c, start, end, weights, crossing)
@@ -111,9 +113,13 @@ proof fn leaves_between_corners(
   depth_at_crossing(a, b, c, start, end)
   size = area_along(sense, a, b, c)
   (past_a, past_b) = (area_along(sense, start, end, a), area_along(sense, start, end, b))
-  prove mean_depth(sense, b, c, start, end, weights) == past_b * size by { cases sense == 1 }
-  prove mean_depth(sense, c, a, start, end, weights) == -(past_a * size) by { cases sense == 1 }
+  prove mean_depth(sense, b, c, start, end, weights) == past_b * size
+  prove mean_depth(sense, c, a, start, end, weights) == -(past_a * size)
+
+  // The size is positive, so the side on which the line passes a decides that depth's sign.
   sign_of_product(past_a, size)
+
+  // The same goes for b.
   sign_of_product(past_b, size)
 
   // If it isn't, the line stays on that edge's inner side from the known point on.

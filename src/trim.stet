@@ -52,6 +52,8 @@ pub fn trim(outline: Outline, line: [Point]) -> Trimmed {
     if was_inside and is_inside {
       parts[parts.size - 1].push(end)
       proof stays_within(outline, start, end)
+
+      // So the last part gains the whole segment.
       proof last_part_grows(before, parts, start, end)
     } else if clip(outline, start, end) is some((entry, exit)) {
       if not was_inside {
