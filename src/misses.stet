@@ -37,9 +37,21 @@ pub fn check_landmarks(framing: Framing, landmarks: [Landmark]) -> List<Finding>
     Finding { index, miss: expected.get(pair.source).map(place => Miss(pair.target, place)) }
   })
 
+  proof counts_each_index(findings)
+
   // The sort is stable, so copies of a landmark stay in the order of their indexes.
   findings.sort_with((a, b) => comes_before(landmarks[a.index], a.miss, landmarks[b.index], b.miss))
   findings
+}
+
+// Without this lemma, the search is long, and could run out in a program that imports the package.
+proof fn counts_each_index(findings: [Finding]) {
+  require every i, finding in findings { finding.index == i }
+  claim every index: Size {
+    findings.count(finding => finding.index == index) == Int(index < findings.size)
+  }
+
+  if not findings.is_empty() { counts_each_index(findings[..findings.size - 1]) }
 }
 
 internal fn Miss.new(target: Point, expected: Point) -> Miss {
