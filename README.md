@@ -53,8 +53,8 @@ refused as outside the frame or off its edge. The frame fails with `:no_fit` if 
 few or in line, or their fit flattens the sheet, and otherwise with `:target_not_convex` if the
 partners aren't a convex polygon.
 
-Landmarks along one road, or in one small patch, can't settle a frame. So one that would otherwise
-be fitted also fails with `:no_fit` if, along any direction, **a corner is more than 100 standard
+Landmarks along one road, or in one small patch, can't settle a frame. So a frame that passes those
+tests still fails with `:no_fit` if, along any direction, **a corner is more than 100 standard
 deviations from the mean of the landmarks' sources.** That's measured exactly, on the source, and
 just 100 is fine. A repeated landmark counts once, and the variance divides by the count. The rule
 applies in checking and weeding too. To meet it, spread the landmarks over the sheet, or give the

@@ -16,8 +16,8 @@ pub fn face_around(mesh: Mesh, sheet: Sheet, p: Point) -> Face {
   if around.tie.is_empty() { around.face } else { rebuilt_face(mesh, sheet, p) }
 }
 
-// All of that answer that depends only on the point's `neighbors`. If `tie` has any vertices, the
-// face that's wanted may be another triangle of those.
+// As much as a point's neighbors can say about the face around it. If `tie` has any vertices, the
+// face that's wanted may be another triangle of those, and which one depends on the whole sheet.
 pub data Surround { neighbors: List<Size>, face: Face, tie: List<Size> }
 
 pub fn Surround.new(mesh: Mesh, sheet: Sheet, p: Point) -> Surround {
