@@ -32,5 +32,3 @@ test "a point can't have two partners" {
     (1, 1, 2, 2),
   ]) fails Refusal { reason: :clash, landmarks: [0, 2, 3] }
 }
-
-expect "{Refusal { reason: :fold, landmarks: [2, 5] }}" == "landmarks [2, 5] would fold the sheet"

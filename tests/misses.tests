@@ -2,12 +2,13 @@
 
 import random
 import rubbersheet {
-  Finding, Frame, Framing, Landmark, Miss, Point, Refusal, Warp, check_landmarks,
+  Finding, Fraction, Frame, Framing, Landmark, Miss, Point, Refusal, Warp, check_landmarks,
 }
 import ./model
 import ./scenes { landmark, pinned_square, points }
 import ./surveys {
-  careless, dented, disputed, each_survey, just_three, mistyped, one_moved_to, square,
+  careless, dented, disputed, dragging_typo, each_survey, four_on_a_circle, just_three, mistyped,
+  one_moved_to, square,
 }
 
 fn check_in_square(side: Int, landmarks: [Landmark]) -> List<Finding> {
@@ -69,6 +70,17 @@ test "a mistake doesn't drag the frame that it's checked in" {
   expect expected([findings[0], findings[3]]) == "4: (1100, 1920), 5: (3575, 1860)"
 }
 
+test "a typo can get just a good landmark refused, and a check may not list the typo first" {
+  landmarks = dragging_typo()
+  expect Warp(Frame.fitted(square(100), landmarks), landmarks) fails Refusal {
+    reason: :outside_frame,
+    landmarks: [2],
+  }
+
+  findings = check_landmarks(:corners(square(100)), landmarks)
+  expect findings.map(finding => finding.index) == [2, 0, 4, 3, 1]
+}
+
 test "a landmark on a corner is expected where the others' fit puts it" {
   outline = square(12) + square(12)[..each(0, 1)]
   expect expected(check_landmarks(:corners(outline), dented()))
@@ -92,6 +104,12 @@ test "a lone landmark is expected where the frame's own warp sends it" {
   source = Point.at(each(0, 3, 9, 12), each(0, 4, 8, 12))
   [only] = check_landmarks(:frame(frame), [Landmark { source, target: source }]) else panic("one")
   expect only.miss?.expected == Warp(frame, []).forward(source)
+}
+
+test "where four sources share a circle, their triangles meet at the one with the least x and y" {
+  (framing, landmarks) = (Framing.frame(pinned_square(100)), four_on_a_circle())
+  expect expected_of(framing, landmarks, 4) == Point(Fraction(283, 5), Fraction(48))
+  expect check_landmarks(framing, landmarks).map(finding => finding.index) == [2, 3, 4, 0, 1]
 }
 
 test "where corners share a circle with landmarks, the check cuts it as the others' warp does" (

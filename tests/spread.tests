@@ -43,6 +43,13 @@ test "a corner may be just 100 standard deviations away, and a repeated landmark
   expect Frame.fitted(rectangle(Point.at(-60, -80), Point.at(61, 80)), landmarks) fails :no_fit
 }
 
+test "the limit applies even to a corner that has a landmark on it" {
+  corners = points([(0, 0), (20_000, 0), (0, 20_000)])
+  landmarks = staying(corners[2..] + List.filled_by(10_000, i => Point.at(i + 1, 0)))
+  expect Frame.fitted(corners, landmarks).corners() == staying(corners)
+  expect Frame.fitted(corners, landmarks + [landmark(10_001, 0, 10_001, 0)]) fails :no_fit
+}
+
 test "a frame that fails for its shape keeps that error, however far its corners are" {
   bent = points([(0, 0), (1000, 0), (400, 400), (0, 1000)])
   expect Frame.fitted(bent, one_road()) fails :source_not_convex

@@ -2,7 +2,7 @@
 
 import random
 import rubbersheet { Fraction, Framing, Landmark, Point, rectangle }
-import ./scenes { Scene, landmark }
+import ./scenes { Scene, landmark, points }
 
 // Returns a frame or its corners, and landmarks that are as careless as can be. Some are repeated,
 // share a source or a target, sit on a corner, or are outside the frame.
@@ -91,6 +91,22 @@ pub fn mistyped() -> List<Landmark> {
     landmark(20, 80, 1040, 1840),
     landmark(50, 40, 11000, 1920),
     landmark(50, 70, 1100, 1860),
+  ]
+}
+
+// In square 100, the first is a typo that drags a fitted frame away from the third.
+pub fn dragging_typo() -> List<Landmark> {
+  [landmark(60, 90, 20, 40)] + staying(points([(70, 60), (50, 90), (60, 40), (90, 70)]))
+}
+
+// In square 100, the first four share a circle and the last is inside it. Only the third moves.
+pub fn four_on_a_circle() -> List<Landmark> {
+  [
+    landmark(40, 40, 40, 40),
+    landmark(60, 40, 60, 40),
+    landmark(60, 60, 64, 60),
+    landmark(40, 60, 40, 60),
+    landmark(55, 48, 55, 48),
   ]
 }
 

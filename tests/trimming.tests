@@ -86,6 +86,19 @@ test "a line that leaves and comes back keeps both parts, with nothing drawn bet
     == trimmed([[(8, 4), (12, 6)], [(12, 6), (8, 4)]], [(15, 6)])
 }
 
+test "a line comes back by a corner of a mirrored target" {
+  frame = Frame([
+    landmark(0, 0, 0, 12),
+    landmark(12, 0, 12, 12),
+    landmark(12, 12, 12, 0),
+    landmark(0, 12, 0, 0),
+  ])
+
+  line = points([(-4, 8), (8, 8), (8, 20), (20, 12), (12, 12), (4, 4)])
+  expect Warp(frame, [landmark(6, 6, 8, 8)]).backward_trimmed(line)
+    == trimmed([[(0, 4), (6, 6), (8, 0)], [(12, 0), (6, 6), (3, 9)]], [(-4, 8), (8, 20), (20, 12)])
+}
+
 // Returns a line that wanders on and off a scene's frame. Most of its vertices are on a coarse
 // grid, so that it often repeats one, runs along an edge or passes through a corner.
 fn wandering(seed: Int) -> List<Point> {

@@ -8,7 +8,8 @@ import rubbersheet {
 import ./model
 import ./scenes { landmark, pinned_square, points, refusal_of }
 import ./surveys {
-  careless, dented, disputed, each_survey, just_three, mistyped, one_moved_to, square, staying,
+  careless, dented, disputed, dragging_typo, each_survey, four_on_a_circle, just_three, mistyped,
+  one_moved_to, square, staying,
 }
 
 fn weed_pinned(side: Int, landmarks: [Landmark], tolerance: Int) -> Weeded {
@@ -45,6 +46,17 @@ test "a miss that equals the tolerance is fine, and a mistake's neighbors are ke
   expect summary(weed_pinned(100, one_moved_to(56, 58), 10)) == "kept [0, 1, 2, 3, 4]"
   expect summary(weed_pinned(100, one_moved_to(56, 58), each(0, 1, 9)))
     == "kept [0, 1, 3, 4], 2 too_far (6, 8)"
+}
+
+test "of four landmarks that share a circle, only the one that moves goes" {
+  expect summary(weed_pinned(100, four_on_a_circle(), 1)) == "kept [0, 1, 3, 4], 2 too_far (4, 0)"
+}
+
+test "a landmark whose rival has gone can still be too far" {
+  rivals = [landmark(50, 50, 70, 50), landmark(50, 50, 56, 50)]
+  landmarks = rivals + staying(points([(50, 40), (30, 70), (70, 70)]))
+  expect summary(weed_pinned(100, landmarks, 5))
+    == "kept [2, 3, 4], 0 too_far (20, 0), 1 too_far (6, 0)"
 }
 
 test "of the landmarks at a fold, the one with the longest miss goes" {
@@ -110,6 +122,21 @@ test "a typo that's kept because it can't be checked is listed, and so is each c
 
   pinned = weed_pinned(100, one_typo_in_five(), 1)
   expect pinned.kept == [1, 2, 3, 4] and pinned.unchecked == []
+}
+
+test "a typo that drags the frame takes a good landmark with it" {
+  weeded = weed_fitted(100, dragging_typo(), 1)
+  expect weeded.dropped.map(gone => (gone.index, gone.reason)) == [(2, :too_far), (0, :too_far)]
+  expect weeded.kept == [1, 3, 4] and weeded.unchecked == [1, 3, 4]
+}
+
+test "two mistakes that are close together vouch for each other" {
+  mistakes = [landmark(50, 50, 60, 50), landmark(51, 50, 61, 50)]
+  good = staying(points([(20, 20), (80, 20), (80, 80), (20, 80), (50, 30)]))
+  weeded = weed_pinned(100, mistakes + good, 2)
+  expect weeded.dropped.map(gone => gone.index) == [2, 6, 5, 3, 4]
+  expect weeded.dropped.all(gone => gone.reason == :too_far)
+  expect weeded.kept == [0, 1] and weeded.unchecked == []
 }
 
 test "a landmark is unchecked if it has no miss at the end, whether or not it had at the start" {
