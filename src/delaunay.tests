@@ -1,13 +1,10 @@
-import ./frame { rectangle }
 import ./outline { Outline }
 import ./point { Point }
+import /tests/fixtures { Spot, hexagon, square }
 
-// On so small a grid, many points are in line, on one circle or on the frame.
-data Spot { x: Int where 0 <= it <= 6, y: Int where 0 <= it <= 6 }
-
-fn expect_delaunay(corners: [Point], points: [Point]) {
+fn expect_delaunay(corners: [Point], sources: [Point]) {
   outline = Outline.of(corners) else panic("it's convex")
-  inner = Set.of(points).keys().filter(p => outline.holds(p) and not corners.has(p))
+  inner = Set.of(sources).keys().filter(p => outline.holds(p) and not corners.has(p))
   sheet = Sheet(outline, inner)
   mesh = triangulate(sheet)
 
@@ -24,14 +21,13 @@ fn expect_delaunay(corners: [Point], points: [Point]) {
     == on_frame
 }
 
-test "no triangle's circle has a point inside it" (spots: List<Spot>) {
-  points = spots.map(spot => Point.at(spot.x, spot.y))
-  expect_delaunay(rectangle(Point.at(0, 0), Point.at(6, 6)), points)
-  hexagon = [(0, 1), (2, 0), (5, 0), (6, 4), (4, 6), (1, 4)]
-  expect_delaunay(hexagon.map(((x, y)) => Point.at(x, y)), points)
+test "no triangle's circle has a point inside it" (spots: List<Spot<6>>) {
+  sources = spots.map(spot => spot.point())
+  expect_delaunay(square(6), sources)
+  expect_delaunay(hexagon(), sources)
 }
 
 test "a full grid is triangulated" {
-  points = List.filled_by(81, i => Point.at(i / 9, i % 9))
-  expect_delaunay(rectangle(Point.at(0, 0), Point.at(8, 8)), points)
+  sources = List.filled_by(81, i => Point.at(i / 9, i % 9))
+  expect_delaunay(square(8), sources)
 }

@@ -1,4 +1,4 @@
-data Spot { x: Int where 0 <= it <= 4, y: Int where 0 <= it <= 4 }
+import /tests/fixtures { Spot }
 
 // By definition, every corner is strictly on the same side of each edge that it isn't an end of.
 fn is_strictly_convex(corners: [Point]) -> Bool {
@@ -13,8 +13,8 @@ fn is_strictly_convex(corners: [Point]) -> Bool {
   turns.size == 1 and not turns.has(0)
 }
 
-test "only convex polygons are accepted" (spots: List<Spot>) {
-  corners = spots.first_items(6).map(spot => Point.at(spot.x, spot.y))
+test "only convex polygons are accepted" (spots: List<Spot<4>>) {
+  corners = spots.first_items(6).map(spot => spot.point())
   expect (Outline.of(corners) is not none) == is_strictly_convex(corners)
 }
 

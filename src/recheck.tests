@@ -1,6 +1,7 @@
 import random
 import ./frame { Frame }
 import ./misses { check_landmarks }
+import /tests/fixtures { hexagon, points, square }
 
 // On so small a grid, many sources are in line, on one circle, on the frame or disputed.
 fn crowded(edit rng: random.Rng, outline: Outline) -> List<Landmark> {
@@ -15,13 +16,11 @@ fn crowded(edit rng: random.Rng, outline: Outline) -> List<Landmark> {
 
 // The square's corners share a circle, and so do the octagon's.
 fn corners_of(shape: Int) -> List<Point> {
-  corners: List<(Int, Int)> = match shape {
-    0 => [(0, 0), (6, 0), (6, 6), (0, 6)]
-    1 => [(1, 0), (5, 0), (6, 1), (6, 5), (5, 6), (1, 6), (0, 5), (0, 1)]
-    else => [(0, 1), (2, 0), (5, 0), (6, 4), (4, 6), (1, 4)]
+  match shape {
+    0 => square(6)
+    1 => points([(1, 0), (5, 0), (6, 1), (6, 5), (5, 6), (1, 6), (0, 5), (0, 1)])
+    else => hexagon()
   }
-
-  corners.map(((x, y)) => Point.at(x, y))
 }
 
 test "whichever landmarks go, the answers are those of a new check" (seed: Int) {

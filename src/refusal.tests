@@ -1,11 +1,7 @@
-import ./frame { rectangle }
+import /tests/fixtures { landmark, pinned_square }
 
 fn screened(moves: [(Int, Int, Int, Int)]) {
-  landmarks = moves.map(((x, y, to_x, to_y)) => {
-    Landmark { source: Point.at(x, y), target: Point.at(to_x, to_y) }
-  })
-
-  screen(Frame.pinned(rectangle(Point.at(0, 0), Point.at(9, 9))), landmarks)
+  screen(pinned_square(9), moves.map(((x, y, to_x, to_y)) => landmark(x, y, to_x, to_y)))
 }
 
 test "landmarks may repeat, slide along an edge, or be a corner" {

@@ -1,8 +1,7 @@
 import ./delaunay { triangulate }
 import ./fraction { Fraction }
 import ./outline { Outline }
-
-data Spot { x: Int where 0 <= it <= 4, y: Int where 0 <= it <= 4 }
+import /tests/fixtures { Spot, points }
 
 fn mirrored(p: Point) -> Point { Point(p.y(), p.x()) }
 
@@ -12,10 +11,12 @@ fn nudged(p: Point, q: Point) -> Point {
   Point(p.x().add(q.x().sub(p.x()).mul(part)), p.y().add(q.y().sub(p.y()).mul(part)))
 }
 
-test "a line comes in by a face that holds its first stretch, on either side" (spots: List<Spot>) {
-  corners = [(0, 0), (4, 0), (4, 2), (2, 4), (0, 4)].map(((x, y)) => Point.at(x, y))
+test "a line comes in by a face that holds its first stretch, on either side" (
+  spots: List<Spot<4>>,
+) {
+  corners = points([(0, 0), (4, 0), (4, 2), (2, 4), (0, 4)])
   outline = Outline.of(corners) else panic("it's convex")
-  inner = Set.of(spots.map(spot => Point.at(spot.x, spot.y)))
+  inner = Set.of(spots.map(spot => spot.point()))
     .keys()
     .filter(p => outline.holds(p) and not corners.has(p))
   source = Sheet(outline, inner)

@@ -1,14 +1,12 @@
 import ./frame { rectangle }
 import ./outline { Outline }
-
-// On so small a grid, many points are in line, on one circle or on the frame.
-data Spot { x: Int where 0 <= it <= 6, y: Int where 0 <= it <= 6 }
+import /tests/fixtures { Spot, hexagon, points, square }
 
 // Expects the face around each point to be Delaunay, whether or not that point is a vertex.
-fn expect_surrounded(corners: [Point], points: [Point], probes: [Point]) {
+fn expect_surrounded(corners: [Point], sources: [Point], probes: [Point]) {
   outline = Outline.of(corners) else panic("it's convex")
-  inner = Set.of((points + probes).filter(p => outline.holds(p) and not corners.has(p)))
-  sheet = Sheet(outline, Set.of(points).intersection(inner).keys())
+  inner = Set.of((sources + probes).filter(p => outline.holds(p) and not corners.has(p)))
+  sheet = Sheet(outline, Set.of(sources).intersection(inner).keys())
   mesh = triangulate(sheet)
   for p in inner {
     face = face_around(mesh, sheet, p)
@@ -39,28 +37,21 @@ fn expect_surrounded(corners: [Point], points: [Point], probes: [Point]) {
 
 fn grid() -> List<Point> { List.filled_by(49, i => Point.at(i / 7, i % 7)) }
 
-test "the face around a point is Delaunay among the other points" (spots: List<Spot>) {
-  points = spots.map(spot => Point.at(spot.x, spot.y))
-  expect_surrounded(rectangle(Point.at(0, 0), Point.at(6, 6)), points, grid())
-  hexagon = [(0, 1), (2, 0), (5, 0), (6, 4), (4, 6), (1, 4)]
-  expect_surrounded(hexagon.map(((x, y)) => Point.at(x, y)), points, grid())
+test "the face around a point is Delaunay among the other points" (spots: List<Spot<6>>) {
+  sources = spots.map(spot => spot.point())
+  expect_surrounded(square(6), sources, grid())
+  expect_surrounded(hexagon(), sources, grid())
 }
 
-test "so is the face around each point of a full grid" {
-  expect_surrounded(rectangle(Point.at(0, 0), Point.at(6, 6)), grid(), [])
-}
+test "so is the face around each point of a full grid" { expect_surrounded(square(6), grid(), []) }
 
 test "and around any point inside twelve that share a circle" {
-  square = List.filled_by(121, i => (i / 11 - 5, i % 11 - 5))
-  ring = square.filter(((x, y)) => x * x + y * y == 25) + List.filled(each(0, 1), (1, 2))
-  expect_surrounded(
-    rectangle(Point.at(-9, -9), Point.at(9, 9)),
-    ring.map(((x, y)) => Point.at(x, y)),
-    square.map(((x, y)) => Point.at(x, y)),
-  )
+  probes = List.filled_by(121, i => (i / 11 - 5, i % 11 - 5))
+  ring = probes.filter(((x, y)) => x * x + y * y == 25) + List.filled(each(0, 1), (1, 2))
+  expect_surrounded(rectangle(Point.at(-9, -9), Point.at(9, 9)), points(ring), points(probes))
 }
 
 test "a point may be on the edge between a tie of four sources and one that needs the corners" {
-  points = [(5, 5), (0, 1), (2, 5), (5, 1), (2, 1), (0, 2)].map(((x, y)) => Point.at(x, y))
-  expect_surrounded(rectangle(Point.at(0, 0), Point.at(6, 6)), points, [Point.at(5, 2)])
+  sources = points([(5, 5), (0, 1), (2, 5), (5, 1), (2, 1), (0, 2)])
+  expect_surrounded(square(6), sources, [Point.at(5, 2)])
 }

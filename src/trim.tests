@@ -1,24 +1,24 @@
-fn points(pairs: [(Int, Int)]) -> List<Point> { pairs.map(((x, y)) => Point.at(x, y)) }
+import /tests/fixtures { points, square }
 
 // Tries the square from each corner and both ways around, since its edges are taken in order.
 fn each_square() -> Outline {
-  (corners, first) = (points([(0, 0), (4, 0), (4, 4), (0, 4)]), each(0..4))
+  (corners, first) = (square(4), each(0..4))
   rotated = corners[first..] + corners[..first]
   Outline.of(each(rotated, rotated.reversed())) else panic("it's convex")
 }
 
 test "a segment is cut where it enters and where it leaves" {
-  square = each_square()
-  expect clip(square, Point.at(-4, -1), Point.at(8, 5)) == (Point.at(0, 1), Point.at(4, 3))
-  expect clip(square, Point.at(6, 0), Point.at(-2, 0)) == (Point.at(4, 0), Point.at(0, 0))
-  expect clip(square, Point.at(1, 2), Point.at(3, 2)) == (Point.at(1, 2), Point.at(3, 2))
+  outline = each_square()
+  expect clip(outline, Point.at(-4, -1), Point.at(8, 5)) == (Point.at(0, 1), Point.at(4, 3))
+  expect clip(outline, Point.at(6, 0), Point.at(-2, 0)) == (Point.at(4, 0), Point.at(0, 0))
+  expect clip(outline, Point.at(1, 2), Point.at(3, 2)) == (Point.at(1, 2), Point.at(3, 2))
 }
 
 test "a segment that passes by a corner, or stops short, has nothing within" {
-  square = each_square()
-  expect clip(square, Point.at(-2, 1), Point.at(1, -2)) is none
-  expect clip(square, Point.at(-2, 2), Point.at(-1, 2)) is none
-  expect clip(square, Point.at(5, 0), Point.at(6, 0)) is none
+  outline = each_square()
+  expect clip(outline, Point.at(-2, 1), Point.at(1, -2)) is none
+  expect clip(outline, Point.at(-2, 2), Point.at(-1, 2)) is none
+  expect clip(outline, Point.at(5, 0), Point.at(6, 0)) is none
 }
 
 test "each visit is a part of its own" {

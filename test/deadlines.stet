@@ -3,15 +3,8 @@
 import rubbersheet {
   Fraction, Frame, Framing, Landmark, Point, Trimmed, Warp, rectangle, weed_landmarks,
 }
-
-fn within<T, E>(limit: Duration, label: Str, work: fn() -> T fails E) -> T fails E {
-  start = Clock.monotonic()
-  answer = work()
-  taken = Clock.monotonic() - start
-  Console.print("{label}: {taken}")
-  if taken > limit { panic("{label} took {taken}, which is over {limit}") }
-  answer
-}
+import /tests/fixtures { pinned_square, points, staying }
+import /tests/timing { timed }
 
 fn is_mistake(index: Int) -> Bool { index % 50 == 25 }
 
@@ -25,7 +18,7 @@ fn matches() -> List<Landmark> {
 
 fn weed_matches(label: Str, framing: Framing, first: Size) {
   landmarks = matches()
-  weeded = within(10s, label, () => weed_landmarks(framing, landmarks, Fraction(10)))
+  weeded = timed(label, () => weed_landmarks(framing, landmarks, Fraction(10)), limit: 10s)
   dropped = weeded.dropped.map(gone => gone.index)
   good = dropped.filter(index => not is_mistake(index))
   if dropped.size != 209
@@ -41,8 +34,6 @@ fn weed_matches(label: Str, framing: Framing, first: Size) {
 
 const side = 1_000_000_000
 
-fn points(pairs: [(Int, Int)]) -> List<Point> { pairs.map(((x, y)) => Point.at(x, y)) }
-
 fn repeated<T: Copy>(items: [T], times: Size) -> List<T> {
   List.filled_by(items.size * times, i => items[i % items.size])
 }
@@ -54,8 +45,7 @@ fn trim_far_parts() {
     sources.append(points([(n, 0), (side, n), (n, side), (0, n)]))
   }
 
-  frame = Frame.pinned(rectangle(Point.at(0, 0), Point.at(side, side)))
-  warp = Warp(frame, sources.map(source => Landmark { source, target: source }))
+  warp = Warp(pinned_square(side), staying(sources))
   lap = points([
     (-1000, 1000),
     (2000, 1000),
@@ -75,8 +65,8 @@ fn trim_far_parts() {
   }
 
   line = repeated(lap, 12_500)
-  forward = within(5s, "trimming forward", () => warp.forward_trimmed(line))
-  backward = within(5s, "trimming backward", () => warp.backward_trimmed(line))
+  forward = timed("trimming forward", () => warp.forward_trimmed(line), limit: 5s)
+  backward = timed("trimming backward", () => warp.backward_trimmed(line), limit: 5s)
   if forward != expected or backward != expected { panic("the line was trimmed wrongly") }
 }
 

@@ -7,6 +7,8 @@ import rubbersheet {
   Fraction, Frame, Framing, Landmark, Point, Trimmed, Warp, check_landmarks, rectangle,
   weed_landmarks,
 }
+import /tests/fixtures { square }
+import /tests/timing { timed }
 
 const side = 1_000_000_000
 
@@ -63,13 +65,6 @@ fn turned_road(count: Size) -> List<Landmark> {
 
 fn frame() -> Frame {
   Frame([bulged(0, 0), bulged(side, 0), bulged(side, side), bulged(0, side)])
-}
-
-fn timed<T, E>(label: Str, work: fn() -> T fails E) -> T fails E {
-  start = Clock.monotonic()
-  answer = work()
-  Console.print("{label}: {Clock.monotonic() - start}")
-  answer
 }
 
 fn check(name: Str, frame: Frame, landmarks: [Landmark]) {
@@ -189,7 +184,7 @@ fn main() {
   margin = rectangle(Point.at(-side / 10, -side / 10), Point.at(side + side / 10, side + side / 10))
   check("fitted", Frame.fitted(margin, scattered(count)), scattered(count))
   surveyed = scattered(count) + frame().corners()
-  outline = rectangle(Point.at(0, 0), Point.at(side, side)) + [Point.at(0, 0)]
+  outline = square(side) + [Point.at(0, 0)]
   check("fitted to its corners", Frame.fitted(outline, surveyed), surveyed)
   check("grid", frame(), grid(count))
   check("dented", frame(), dented(count))

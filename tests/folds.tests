@@ -1,7 +1,8 @@
 import random
 import rubbersheet { Landmark, Point, Refusal, Warp }
+import ./fixtures { landmark, pinned_square }
 import ./model
-import ./scenes { Scene, View, landmark, pinned_square, refusal_of }
+import ./scenes { Scene, View, refusal_of }
 
 fn has_edge(warp: Warp, a: Point, b: Point) -> Bool {
   warp.pieces().any(piece => piece.source.has(a) and piece.source.has(b))

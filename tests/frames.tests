@@ -1,12 +1,11 @@
 // Frames, and the warps that are built in them.
 
 import rubbersheet { Fraction, Frame, FrameError, Landmark, Point, Refusal, Warp, rectangle }
+import ./fixtures { landmark, points, square }
 import ./model
-import ./scenes { Scene, Shape, View, landmark, points, refusal_of }
+import ./scenes { Scene, Shape, View, refusal_of }
 
-fn square() -> List<Point> { rectangle(Point.at(0, 0), Point.at(12, 12)) }
-
-// The square's corners, one of which is pulled outward, and its middle.
+// The corners of square 12, one of which is pulled outward, and its middle.
 fn stretched_sheet() -> List<Landmark> {
   [
     landmark(0, 0, 0, 0),
@@ -19,7 +18,7 @@ fn stretched_sheet() -> List<Landmark> {
 
 test "landmarks on a fitted frame's corners give them their partners, even if one is repeated" {
   landmarks = stretched_sheet() + List.filled(each(0, 1), landmark(12, 12, 16, 16))
-  frame = Frame.fitted(square(), landmarks)
+  frame = Frame.fitted(square(12), landmarks)
   warp = Warp(frame, landmarks)
   expect frame.corners() == landmarks[..4]
 
@@ -35,8 +34,8 @@ test "the other corners follow the fit to all of the landmarks" {
     landmark(2, 6, 3, 7),
     landmark(8, 8, 7, 7),
   ]
-  frame = Frame.fitted(square(), landmarks)
-  expect frame.corners() == landmarks[..1] + Frame.pinned(square()).corners()[1..]
+  frame = Frame.fitted(square(12), landmarks)
+  expect frame.corners() == landmarks[..1] + Frame.pinned(square(12)).corners()[1..]
   expect Warp(frame, landmarks).forward(Point.at(6, 0)) == Point(Fraction(11, 2), Fraction(-1, 2))
 }
 
@@ -47,8 +46,8 @@ test "a corner whose landmarks disagree follows the fit" {
     landmark(6, 2, 6, 2),
     landmark(2, 6, 2, 6),
   ]
-  frame = Frame.fitted(square(), landmarks)
-  expect frame.corners() == Frame.pinned(square()).corners()
+  frame = Frame.fitted(square(12), landmarks)
+  expect frame.corners() == Frame.pinned(square(12)).corners()
   expect Warp(frame, landmarks) fails Refusal { reason: :outside_frame, landmarks: [1] }
 }
 
@@ -59,22 +58,22 @@ test "the partners that landmarks give the corners have to be convex" {
     landmark(12, 12, 4, 4),
     landmark(0, 12, 0, 12),
   ]
-  expect Frame.fitted(square(), dented) fails :target_not_convex
+  expect Frame.fitted(square(12), dented) fails :target_not_convex
 }
 
 test "a landmark elsewhere on a fitted frame's edge may slide along it, but not leave it" {
   sliding = stretched_sheet() + [landmark(6, 0, 7, 0)]
-  warp = Warp(Frame.fitted(square(), sliding), sliding)
+  warp = Warp(Frame.fitted(square(12), sliding), sliding)
   expect warp.forward(Point.at(3, 0)) == Point(Fraction(7, 2), Fraction(0))
 
   leaving = stretched_sheet() + [landmark(6, 0, 6, 1)]
-  frame = Frame.fitted(square(), leaving)
+  frame = Frame.fitted(square(12), leaving)
   expect Warp(frame, leaving) fails Refusal { reason: :off_edge, landmarks: [5] }
 }
 
 test "a fit that flattens the sheet fails, even if the corners' landmarks are convex" {
   crossed = [landmark(2, 6, 24, 6), landmark(10, 6, -12, 6)]
-  expect Frame.fitted(square(), Frame.pinned(square()).corners() + crossed) fails :no_fit
+  expect Frame.fitted(square(12), Frame.pinned(square(12)).corners() + crossed) fails :no_fit
 }
 
 test "a sheet whose corners are all landmarks is built in the frame that they make" (scene: Scene) {
@@ -117,19 +116,19 @@ test "a fitted frame is the model's, and no landmark that's its corner is outsid
 fn closed<T: Copy>(corners: [T]) -> List<T> { corners + corners[..1] }
 
 test "a closed outline is a frame" {
-  frame = Frame.pinned(closed(square()))
+  frame = Frame.pinned(closed(square(12)))
   expect frame.corners().size == 4
   warp = Warp(frame, [landmark(6, 6, 8, 4)])
   expect warp.forward(Point.at(6, 2)) == Point(Fraction(20, 3), Fraction(4, 3))
 }
 
-expect Frame.pinned(closed(closed(square()))) fails :source_not_convex
+expect Frame.pinned(closed(closed(square(12)))) fails :source_not_convex
 expect Frame.pinned(points([(0, 0), (12, 0), (0, 0)])) fails :source_not_convex
 expect Frame.pinned(points([(0, 0)])) fails :source_not_convex
 expect Frame.pinned(points([(0, 0), (0, 0)])) fails :source_not_convex
 
 test "a paired outline has to close on both sides" {
-  corners = Frame.pinned(square()).corners()
+  corners = Frame.pinned(square(12)).corners()
   expect Frame(corners + [landmark(0, 0, 1, 1)]) fails :source_not_convex
   expect Frame(corners + [landmark(-1, 6, 0, 0)]) fails :target_not_convex
 }

@@ -6,8 +6,8 @@ import math { tau }
 import random
 import rubbersheet { Fraction, Framing, Landmark, Point, Warp, check_landmarks, weed_landmarks }
 import sim
-import ./scenes { landmark, pinned_square, refusal_of }
-import ./surveys { square, staying }
+import ./fixtures { landmark, pinned_square, square, staying }
+import ./scenes { refusal_of }
 
 const side = 1_000_000
 

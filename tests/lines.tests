@@ -1,9 +1,7 @@
 import rubbersheet { Fraction, Outside, Point, Warp }
+import ./fixtures { Spot, points, pyramid }
 import ./model
-import ./scenes { Scene, Spot, landmark, pinned_square, points }
-
-// The landmark is joined to the four corners.
-fn pyramid() -> Warp { Warp(pinned_square(12), [landmark(6, 6, 8, 4)]) }
+import ./scenes { Scene }
 
 test "a line bends where it crosses between triangles" {
   bent = points([(0, 3), (4, 2), (10, 2), (12, 3)])
@@ -30,7 +28,7 @@ test "every vertex outside the frame is reported" {
 
 test "stray vertices are all listed, in order and with their repeats" (
   scene: Scene,
-  spots: List<Spot>,
+  spots: List<Spot<8>>,
 ) {
   warp = scene.build().0
   line =
@@ -44,7 +42,7 @@ test "stray vertices are all listed, in order and with their repeats" (
   }
 }
 
-test "a line gets the vertices that the model says" (scene: Scene, spots: [Spot; 4]) {
+test "a line gets the vertices that the model says" (scene: Scene, spots: [Spot<8>; 4]) {
   warp = scene.build().0
   source = spots.map(spot => scene.shape.point(spot))
   vertices = model.subdivided(warp.pieces(), source)
@@ -57,7 +55,7 @@ test "a line gets the vertices that the model says" (scene: Scene, spots: [Spot;
   expect warp.forward_line(warp.backward_line(target)) == target_vertices
 }
 
-test "no bend is missed between two vertices" (scene: Scene, p: Spot, q: Spot) {
+test "no bend is missed between two vertices" (scene: Scene, p: Spot<8>, q: Spot<8>) {
   warp = scene.build().0
   image = warp.forward_line([scene.shape.point(p), scene.shape.point(q)])
   for i in 1..image.size {

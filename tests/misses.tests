@@ -4,11 +4,11 @@ import random
 import rubbersheet {
   Finding, Fraction, Frame, Framing, Landmark, Miss, Point, Refusal, Warp, check_landmarks,
 }
+import ./fixtures { landmark, pinned_square, points, square }
 import ./model
-import ./scenes { landmark, pinned_square, points }
 import ./surveys {
   careless, dented, disputed, dragging_typo, each_survey, four_on_a_circle, just_three, mistyped,
-  one_moved_to, square,
+  one_moved_to,
 }
 
 fn check_in_square(side: Int, landmarks: [Landmark]) -> List<Finding> {

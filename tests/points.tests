@@ -1,6 +1,7 @@
 import rubbersheet { Fraction, Frame, Landmark, Outside, Point, Warp }
+import ./fixtures { Spot, landmark, pinned_square }
 import ./model
-import ./scenes { Scene, Spot, landmark, pinned_square }
+import ./scenes { Scene }
 
 test "a point moves by its share of a landmark's move" {
   warp = Warp(pinned_square(12), [landmark(6, 6, 7, 4)])
@@ -56,8 +57,8 @@ test "the order of the landmarks doesn't matter, and nor do repeats" (scene: Sce
 
 test "the sources may be fractions, in a slanted or clockwise frame" (
   scene: Scene,
-  p: Spot,
-  q: Spot,
+  p: Spot<8>,
+  q: Spot<8>,
 ) {
   frame = Frame(scene.frame().corners().map(swapped))
   (warp, landmarks) = scenes.build_accepted(frame, scene.landmarks().map(swapped))

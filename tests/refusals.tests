@@ -1,12 +1,13 @@
 // The refusals that need no triangles. folds.tests has the rest.
 
 import rubbersheet { Fraction, Frame, Landmark, Reason, Refusal }
+import ./fixtures { landmark }
 import ./model
 import ./scenes { Scene, refusal_of }
 
 // The target is no perspective view of the source, and runs the other way.
 fn polygon(corner_count: Size) -> List<Landmark> {
-  List.filled_by(corner_count, i => scenes.landmark(i, i * i, i, -i * i * i))
+  List.filled_by(corner_count, i => landmark(i, i * i, i, -i * i * i))
 }
 
 // Returns the point that's this far along an edge, on both sides.

@@ -3,10 +3,10 @@
 
 import random
 import rubbersheet { Fraction, Frame, Landmark, Piece, Point, Refusal, Warp, rectangle }
+import ./fixtures { Spot, points, square }
 import ./model
 
-pub data Spot { x: Int where 0 <= it <= 8, y: Int where 0 <= it <= 8 }
-pub data Move { from: Spot, right: Int where -3 <= it <= 3, up: Int where -3 <= it <= 3 }
+pub data Move { from: Spot<8>, right: Int where -3 <= it <= 3, up: Int where -3 <= it <= 3 }
 
 // How the target is seen. Each keeps straight lines straight, so none of them adds or cures a fold.
 pub type View = same | mirrored | in_perspective
@@ -19,7 +19,7 @@ pub data Scene { moves: List<Move>, view: View, shape: Shape } where moves.size 
 pub fn Scene.crowded(seed: Int) -> Scene {
   var rng = random.new(seed)
   moves = List.filled_by(12, _ => {
-    from = Spot { x: rng.between(0, 8), y: rng.between(0, 8) }
+    from = Spot<8> { x: rng.between(0, 8), y: rng.between(0, 8) }
     Move { from, right: rng.between(-3, 3), up: rng.between(-3, 3) }
   })
 
@@ -28,7 +28,7 @@ pub fn Scene.crowded(seed: Int) -> Scene {
 
 pub fn Shape.corners(self) -> List<Point> {
   match self {
-    :square => points([(0, 0), (8, 0), (8, 8), (0, 8)])
+    :square => square(8)
     :triangle => points([(0, 0), (8, 0), (4, 8)])
     :pentagon => points([(0, 0), (8, 0), (8, 4), (4, 8), (0, 4)])
     :octagon => points([(2, 0), (6, 0), (8, 2), (8, 6), (6, 8), (2, 8), (0, 6), (0, 2)])
@@ -36,8 +36,8 @@ pub fn Shape.corners(self) -> List<Point> {
 }
 
 // Returns the spot, or if the shape doesn't hold it, a point that's nearer the middle.
-pub fn Shape.point(self, spot: Spot) -> Point {
-  var p = Point.at(spot.x, spot.y)
+pub fn Shape.point(self, spot: Spot<8>) -> Point {
+  var p = spot.point()
   while not model.holds(@corners(), p) { p = model.between(p, Point.at(4, 4), Fraction(1, 2)) }
   p
 }
@@ -133,13 +133,3 @@ pub fn refusal_of(frame: Frame, landmarks: [Landmark]) -> Refusal? {
   _ = Warp(frame, landmarks) catch refusal { return refusal }
   none
 }
-
-pub fn landmark(x: Int, y: Int, to_x: Int, to_y: Int) -> Landmark {
-  Landmark { source: Point.at(x, y), target: Point.at(to_x, to_y) }
-}
-
-pub fn pinned_square(side: Int) -> Frame {
-  Frame.pinned(rectangle(Point.at(0, 0), Point.at(side, side)))
-}
-
-pub fn points(pairs: [(Int, Int)]) -> List<Point> { pairs.map(((x, y)) => Point.at(x, y)) }

@@ -4,9 +4,9 @@ import rubbersheet {
   Fraction, Frame, FrameError, Framing, Landmark, Point, Warp, check_landmarks, rectangle,
   weed_landmarks,
 }
+import ./fixtures { landmark, points, square, staying }
 import ./model
-import ./scenes { landmark, points }
-import ./surveys { one_road, roadside, square, staying }
+import ./surveys { one_road, roadside }
 
 test "landmarks along one road can't be fitted, checked or weeded" {
   expect Frame.fitted(square(1000), one_road()) fails :no_fit

@@ -2,7 +2,8 @@
 
 import random
 import rubbersheet { Fraction, Framing, Landmark, Point, rectangle }
-import ./scenes { Scene, landmark, points }
+import ./fixtures { landmark, points, square, staying }
+import ./scenes { Scene }
 
 // Returns a frame or its corners, and landmarks that are as careless as can be. Some are repeated,
 // share a source or a target, sit on a corner, or are outside the frame.
@@ -57,8 +58,6 @@ pub fn roadside(seed: Int) -> List<Landmark> {
 pub fn each_survey(seed: Int) -> (Framing, List<Landmark>) {
   if each(true, false) { careless(seed) } else { (:corners(square(1000)), roadside(seed)) }
 }
-
-pub fn square(side: Int) -> List<Point> { rectangle(Point.at(0, 0), Point.at(side, side)) }
 
 // Five landmarks in square 100, of which only the third moves.
 pub fn one_moved_to(x: Int, y: Int) -> List<Landmark> {
@@ -135,8 +134,4 @@ pub fn one_road() -> List<Landmark> {
     landmark(500, 500, 500, 500),
     landmark(900, 500, 900, 500),
   ]
-}
-
-pub fn staying(sources: [Point]) -> List<Landmark> {
-  sources.map(source => Landmark { source, target: source })
 }

@@ -1,10 +1,8 @@
 import random
 import rubbersheet { Fraction, Frame, Outside, Point, Trimmed, Warp }
+import ./fixtures { Spot, landmark, pinned_square, points, pyramid }
 import ./model
-import ./scenes { Scene, Shape, Spot, landmark, pinned_square, points }
-
-// The landmark is joined to the four corners.
-fn pyramid() -> Warp { Warp(pinned_square(12), [landmark(6, 6, 8, 4)]) }
+import ./scenes { Scene, Shape }
 
 fn trimmed(parts: [List<(Int, Int)>], left_off: [(Int, Int)]) -> Trimmed {
   Trimmed { parts: parts.map(part => points(part)), left_off: points(left_off) }
@@ -132,8 +130,8 @@ test "so is every segment on a grid around each shape of frame" {
 
 test "a line that's wholly inside gives just what the ordinary call does" (
   scene: Scene,
-  first: Spot,
-  rest: List<Spot>,
+  first: Spot<8>,
+  rest: List<Spot<8>>,
 ) {
   warp = scene.build().0
   source = ([first] + rest).map(spot => scene.shape.point(spot))

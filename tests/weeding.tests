@@ -5,11 +5,12 @@ import rubbersheet {
   DropReason, Dropped, Fraction, Frame, FrameError, Framing, Landmark, NegativeTolerance, Point,
   Warp, Weeded, check_landmarks, weed_landmarks,
 }
+import ./fixtures { landmark, pinned_square, points, square, staying }
 import ./model
-import ./scenes { landmark, pinned_square, points, refusal_of }
+import ./scenes { refusal_of }
 import ./surveys {
   careless, dented, disputed, dragging_typo, each_survey, four_on_a_circle, just_three, mistyped,
-  one_moved_to, square, staying,
+  one_moved_to,
 }
 
 fn weed_pinned(side: Int, landmarks: [Landmark], tolerance: Int) -> Weeded {
