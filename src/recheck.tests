@@ -4,7 +4,7 @@ import ./misses { check_landmarks }
 import /tests/fixtures { hexagon, points, square }
 
 // On so small a grid, many sources are in line, on one circle, on the frame or disputed.
-fn crowded(edit rng: random.Rng, outline: Outline) -> List<Landmark> {
+fn grid_landmarks(edit rng: random.Rng, outline: Outline) -> List<Landmark> {
   landmarks = List.filled_by(rng.between(1, 30), _ => {
     (x, y) = (rng.between(0, 6), rng.between(0, 6))
     target = Point(Fraction(8 * x + rng.between(-3, 3), 8), Fraction(8 * y + rng.between(-3, 3), 8))
@@ -34,7 +34,7 @@ test "whichever landmarks go, the answers are those of a new check" (seed: Int) 
   }
 
   (outline, tolerance) = (framing.outline(), Fraction(rng.below(4), 6))
-  var landmarks = crowded(edit rng, outline)
+  var landmarks = grid_landmarks(edit rng, outline)
   var recheck = Recheck(framing, outline, landmarks, tolerance)
   while not landmarks.is_empty() {
     listed = check_landmarks(framing, landmarks)

@@ -3,7 +3,7 @@ import ./fraction { Fraction }
 import ./outline { Outline }
 import /tests/fixtures { Spot, points }
 
-fn mirrored(p: Point) -> Point { Point(p.y(), p.x()) }
+fn transposed(p: Point) -> Point { Point(p.y(), p.x()) }
 
 // Returns the point that's a tiny part of the way from p to q.
 fn nudged(p: Point, q: Point) -> Point {
@@ -23,7 +23,8 @@ test "a line comes in by a face that holds its first stretch, on either side" (
   mesh = triangulate(source)
   rim = Rim(mesh, corners.size)
 
-  target = Sheet(Outline.of(corners.map(mirrored)) else panic("it's convex"), inner.map(mirrored))
+  target =
+    Sheet(Outline.of(corners.map(transposed)) else panic("it's convex"), inner.map(transposed))
   sheet = if each(true, false) { source } else { target }
   grid = List.filled_by(25, i => Point.at(i / 5, i % 5)).filter(p => sheet.outline.holds(p))
   for start in grid.filter(p => [0, 1, 2, 3, 4].any(edge => sheet.outline.side(edge, p) == 0)) {

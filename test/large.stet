@@ -33,7 +33,7 @@ fn grid(count: Size) -> List<Landmark> {
 
 // Clusters of five, in each of which a landmark crosses the line between two others. Each cluster
 // needs a flip.
-fn dented(count: Size) -> List<Landmark> {
+fn flip_clusters(count: Size) -> List<Landmark> {
   var rng = random.new(4), landmarks = List<Landmark>()
   for _ in 0..count / 5 {
     (x, y) = (rng.between(side / 10, side - side / 10), rng.between(side / 10, side - side / 10))
@@ -132,7 +132,7 @@ fn check_scrambled(count: Size) {
 }
 
 // Moves every `step`th target a tenth of the way across the map, toward its middle.
-fn mistyped(take landmarks: List<Landmark>, step: Size) -> List<Landmark> {
+fn with_typos(take landmarks: List<Landmark>, step: Size) -> List<Landmark> {
   for i in 0..landmarks.size by step {
     target = landmarks[i].target
     slip = if landmarks[i].source.x().compare(Fraction(side / 2)) < 0 { 300_000 } else { -300_000 }
@@ -158,14 +158,14 @@ fn blurred(p: Point) -> Point {
 
 // The first landmark is mistyped, and has to be listed first.
 fn find_mistake(name: Str, framing: Framing, landmarks: [Landmark]) {
-  given = mistyped(landmarks, landmarks.size)
+  given = with_typos(landmarks, landmarks.size)
   findings = timed("{name}, checking", () => check_landmarks(framing, given))
   if findings.size != given.size or findings[0].index != 0 { panic("the mistake isn't first") }
 }
 
 // One landmark in 50 is mistyped, and just those have to go.
 fn weed_mistakes(name: Str, framing: Framing, landmarks: [Landmark]) {
-  given = mistyped(landmarks, 50)
+  given = with_typos(landmarks, 50)
   weeded = timed("{name}, weeding", () => weed_landmarks(framing, given, Fraction(100_000)))
   dropped = weeded.dropped.map(gone => gone.index).sorted()
   if dropped != List<Size>.filled_by(given.size.ceil_div(50), i => 50 * i) {
@@ -187,7 +187,7 @@ fn main() {
   outline = square(side) + [Point.at(0, 0)]
   check("fitted to its corners", Frame.fitted(outline, surveyed), surveyed)
   check("grid", frame(), grid(count))
-  check("dented", frame(), dented(count))
+  check("flip clusters", frame(), flip_clusters(count))
   check("road", frame(), road(count))
   check("turned road", frame(), turned_road(count))
   check_scrambled(count)

@@ -143,14 +143,17 @@ fn each_outline() -> List<Point> {
 
 // Returns landmarks on three of the corners and one inside, which no affine transform fits.
 fn survey(outline: [Point]) -> List<Landmark> {
-  outline[..3].map(mirrored) + [Landmark { ..mirrored(Point.at(4, 3)), source: Point.at(4, 4) }]
+  outline[..3].map(paired_with_mirror)
+    + [Landmark { ..paired_with_mirror(Point.at(4, 3)), source: Point.at(4, 4) }]
 }
 
-fn mirrored(source: Point) -> Landmark { Landmark { source, target: View.mirrored.show(source) } }
+fn paired_with_mirror(source: Point) -> Landmark {
+  Landmark { source, target: View.mirrored.show(source) }
+}
 
 test "closing an outline changes no pinned, paired or fitted frame" {
   outline = each_outline()
-  (pairs, landmarks) = (outline.map(mirrored), survey(outline))
+  (pairs, landmarks) = (outline.map(paired_with_mirror), survey(outline))
   expect Frame.pinned(closed(outline)).corners() == Frame.pinned(outline).corners()
   expect Frame(closed(pairs)).corners() == Frame(pairs).corners()
   expect Frame.fitted(closed(outline), landmarks).corners()
@@ -164,6 +167,6 @@ test "any other repeated corner is refused, in an open outline or a closed one" 
   if outline.size == corners.size + 1 and outline.first() == outline.last() { return }
 
   expect Frame.pinned(outline) fails :source_not_convex
-  expect Frame(outline.map(mirrored)) fails :source_not_convex
+  expect Frame(outline.map(paired_with_mirror)) fails :source_not_convex
   expect Frame.fitted(outline, survey(corners)) fails :source_not_convex
 }

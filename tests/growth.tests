@@ -148,20 +148,20 @@ fn Placing.sources(self) -> List<Point> {
 }
 
 // A rival shares a good landmark's source. One that's close is within the tolerance, but clashes.
-type Slip = moved | far_rival | close_rival
+type Mistake = moved | far_rival | close_rival
 
 test "dropping a landmark is a fraction of the work of a check" {
   set_time_limit(120s)
-  (placing, slip) = (each(Placing.all), each(Slip.all))
+  (placing, mistake) = (each(Placing.all), each(Mistake.all))
   framing = each(Framing.frame(pinned_square(side)), Framing.corners(square(side)))
   good = staying(placing.sources())
   var landmarks = copy good, rng = random.new(2)
   for i in 0..20 {
     at = 25 * i + rng.below(25)
-    distance = if slip == :close_rival { 1 } else { rng.between(100, 900) }
+    distance = if mistake == :close_rival { 1 } else { rng.between(100, 900) }
     source = good[at].source
     wrong = Landmark { source, target: Point(source.x().add(Fraction(distance)), source.y()) }
-    if slip == :moved { landmarks[at] = wrong } else { landmarks.push(wrong) }
+    if mistake == :moved { landmarks[at] = wrong } else { landmarks.push(wrong) }
   }
 
   checking = sim.bytes_allocated(() => { _ = check_landmarks(framing, good) })

@@ -7,8 +7,8 @@ import rubbersheet {
 import ./fixtures { landmark, pinned_square, points, square }
 import ./model
 import ./surveys {
-  careless, dented, disputed, dragging_typo, each_survey, four_on_a_circle, just_three, mistyped,
-  one_moved_to,
+  careless, corner_pushed_in, disputed, dragging_typo, each_survey, extra_zero, four_on_a_circle,
+  just_three, one_moved_to,
 }
 
 fn check_in_square(side: Int, landmarks: [Landmark]) -> List<Finding> {
@@ -59,7 +59,7 @@ test "of two equal misses, the one with the smaller source is first" {
 expect check_in_square(12, []) == []
 
 test "a mistake doesn't drag the frame that it's checked in" {
-  landmarks = mistyped()
+  landmarks = extra_zero()
   expect Warp(Frame.fitted(square(100), landmarks), landmarks) fails Refusal {
     reason: :outside_frame,
     landmarks: [0, 1, 2, 3, 4, 5],
@@ -83,7 +83,7 @@ test "a typo can get just a good landmark refused, and a check may not list the 
 
 test "a landmark on a corner is expected where the others' fit puts it" {
   outline = square(12) + square(12)[..each(0, 1)]
-  expect expected(check_landmarks(:corners(outline), dented()))
+  expect expected(check_landmarks(:corners(outline), corner_pushed_in()))
     == "2: (12, 12), 3: (-80/11, 72/11), 1: (36/5, -18/5), 0: none, 4: none"
 }
 
@@ -95,7 +95,10 @@ test "a landmark that the fit can't do without has no miss" {
 
 test "corners that aren't convex fail, however few the landmarks are" {
   corners = points([(0, 0), (12, 0), (4, 4), (0, 12)])[..each(0, 2, 4)]
-  expect check_landmarks(:corners(corners), dented()[..each(0, 2, 5)]) fails :source_not_convex
+  expect check_landmarks(
+    :corners(corners),
+    corner_pushed_in()[..each(0, 2, 5)],
+  ) fails :source_not_convex
 }
 
 test "a lone landmark is expected where the frame's own warp sends it" {

@@ -82,7 +82,7 @@ pub fn disputed() -> List<Landmark> {
 }
 
 // In square 100, the fifth has a 0 too many.
-pub fn mistyped() -> List<Landmark> {
+pub fn extra_zero() -> List<Landmark> {
   [
     landmark(20, 20, 1040, 1960),
     landmark(80, 20, 1160, 1960),
@@ -110,7 +110,7 @@ pub fn four_on_a_circle() -> List<Landmark> {
 }
 
 // The third pushes a corner of square 12 inward.
-pub fn dented() -> List<Landmark> {
+pub fn corner_pushed_in() -> List<Landmark> {
   [
     landmark(0, 0, 0, 0),
     landmark(12, 0, 12, 0),

@@ -9,8 +9,8 @@ import ./fixtures { landmark, pinned_square, points, square, staying }
 import ./model
 import ./scenes { refusal_of }
 import ./surveys {
-  careless, dented, disputed, dragging_typo, each_survey, four_on_a_circle, just_three, mistyped,
-  one_moved_to,
+  careless, corner_pushed_in, disputed, dragging_typo, each_survey, extra_zero, four_on_a_circle,
+  just_three, one_moved_to,
 }
 
 fn weed_pinned(side: Int, landmarks: [Landmark], tolerance: Int) -> Weeded {
@@ -66,17 +66,17 @@ test "of the landmarks at a fold, the one with the longest miss goes" {
 }
 
 test "the frame is fitted to the landmarks that are kept" {
-  weeded = weed_fitted(100, mistyped(), 5)
+  weeded = weed_fitted(100, extra_zero(), 5)
   expect summary(weeded) == "kept [0, 1, 2, 3, 5], 4 too_far (9900, 0)"
   expect weeded.frame.corners().map(corner => corner.target)
     == points([(1000, 2000), (1200, 2000), (1200, 1800), (1000, 1800)])
 }
 
 test "a landmark that dents the frame is dropped if it's too far, and otherwise the frame fails" {
-  weeded = weed_fitted(12, dented(), 1)
+  weeded = weed_fitted(12, corner_pushed_in(), 1)
   expect summary(weeded) == "kept [0, 1, 3, 4], 2 too_far (-8, -6)"
   expect moves_nothing(weeded.warp)
-  expect weed_fitted(12, dented(), 100) fails FrameError.target_not_convex
+  expect weed_fitted(12, corner_pushed_in(), 100) fails FrameError.target_not_convex
 }
 
 test "sources outside the frame go first, and copies go together" {
@@ -141,14 +141,14 @@ test "two mistakes that are close together vouch for each other" {
 }
 
 test "a landmark is unchecked if it has no miss at the end, whether or not it had at the start" {
-  expect weed_fitted(12, dented(), 1).unchecked == []
+  expect weed_fitted(12, corner_pushed_in(), 1).unchecked == []
   weeded = weed_fitted(12, just_three(), 1)
   expect weeded.dropped == [] and weeded.unchecked == [0, 1, 2]
 }
 
 test "corners that aren't convex fail, unless the tolerance has already" {
   bent = Framing.corners(points([(0, 0), (12, 0), (4, 4), (0, 12)]))
-  landmarks = dented()[..each(0, 5)]
+  landmarks = corner_pushed_in()[..each(0, 5)]
   expect weed_landmarks(bent, landmarks, Fraction(1)) fails FrameError.source_not_convex
   expect weed_landmarks(bent, landmarks, Fraction(-1, 9)) fails NegativeTolerance {}
 }
