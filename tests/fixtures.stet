@@ -21,6 +21,10 @@ pub fn landmark(x: Int, y: Int, to_x: Int, to_y: Int) -> Landmark {
   Landmark { source: Point.at(x, y), target: Point.at(to_x, to_y) }
 }
 
+pub fn paired(sources: [Point], targets: [Point]) -> List<Landmark> {
+  List.filled_by(sources.size, i => Landmark { source: sources[i], target: targets[i] })
+}
+
 pub fn staying(sources: [Point]) -> List<Landmark> {
   sources.map(source => Landmark { source, target: source })
 }

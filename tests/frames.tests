@@ -1,116 +1,39 @@
-// Frames, and the warps that are built in them.
+// Which lists of corners make a frame. fitting.tests has how a fitted frame gets its partners.
 
-import rubbersheet { Fraction, Frame, FrameError, Landmark, Point, Refusal, Warp, rectangle }
-import ./fixtures { landmark, points, square }
-import ./model
-import ./scenes { Scene, Shape, View, refusal_of }
+import rubbersheet { Fraction, Frame, Landmark, Point, Warp, rectangle }
+import ./fixtures { landmark, paired, points, square }
+import ./scenes { Shape, View }
 
-// The corners of square 12, one of which is pulled outward, and its middle.
-fn stretched_sheet() -> List<Landmark> {
-  [
-    landmark(0, 0, 0, 0),
-    landmark(12, 0, 12, 0),
-    landmark(12, 12, 16, 16),
-    landmark(0, 12, 0, 12),
-    landmark(6, 6, 7, 7),
-  ]
+expect square(4) == [Point.at(0, 0), Point.at(4, 0), Point.at(4, 4), Point.at(0, 4)]
+expect Frame.pinned(square(4)).corners() == paired(square(4), square(4))
+
+test "corners may be listed from any one, in either direction" {
+  corners = paired(square(4), rectangle(Point.at(10, 90), Point.at(50, 20)))
+  start = each(0..4)
+  rotated = corners[start..] + corners[..start]
+  expect Frame(rotated).corners() == corners and Frame(rotated.reversed()).corners() == corners
 }
 
-test "landmarks on a fitted frame's corners give them their partners, even if one is repeated" {
-  landmarks = stretched_sheet() + List.filled(each(0, 1), landmark(12, 12, 16, 16))
-  frame = Frame.fitted(square(12), landmarks)
-  warp = Warp(frame, landmarks)
-  expect frame.corners() == landmarks[..4]
-
-  image = Point(Fraction(23, 2), Fraction(23, 2))
-  expect warp.forward(Point.at(9, 9)) == image and warp.backward(image) == Point.at(9, 9)
+test "so may those of a frame with three, five or more" {
+  count = each(3, 5, 8)
+  corners =
+    List.filled_by(count, i => Landmark { source: Point.at(i, i * i), target: Point.at(i * i, i) })
+  start = each(0..count)
+  rotated = corners[start..] + corners[..start]
+  expect Frame(rotated).corners() == corners and Frame(rotated.reversed()).corners() == corners
 }
 
-test "the other corners follow the fit to all of the landmarks" {
-  // The best fit moves nothing, but it would without the first.
-  landmarks = [
-    landmark(0, 0, -1, -1),
-    landmark(6, 2, 7, 3),
-    landmark(2, 6, 3, 7),
-    landmark(8, 8, 7, 7),
-  ]
-  frame = Frame.fitted(square(12), landmarks)
-  expect frame.corners() == landmarks[..1] + Frame.pinned(square(12)).corners()[1..]
-  expect Warp(frame, landmarks).forward(Point.at(6, 0)) == Point(Fraction(11, 2), Fraction(-1, 2))
+test "a frame has to be convex on both sides" {
+  dart = [Point.at(0, 0), Point.at(4, 0), Point.at(1, 1), Point.at(0, 4)]
+  bow_tie = [Point.at(0, 0), Point.at(4, 4), Point.at(4, 0), Point.at(0, 4)]
+  flat = rectangle(Point.at(0, 0), Point.at(4, 0))
+  bad = each(copy dart[..], copy bow_tie[..], flat)
+  expect Frame(paired(bad, square(4))) fails :source_not_convex
+  expect Frame(paired(square(4), bad)) fails :target_not_convex
 }
 
-test "a corner whose landmarks disagree follows the fit" {
-  landmarks = [
-    landmark(0, 0, 1, 1),
-    landmark(0, 0, -1, -1),
-    landmark(6, 2, 6, 2),
-    landmark(2, 6, 2, 6),
-  ]
-  frame = Frame.fitted(square(12), landmarks)
-  expect frame.corners() == Frame.pinned(square(12)).corners()
-  expect Warp(frame, landmarks) fails Refusal { reason: :outside_frame, landmarks: [1] }
-}
-
-test "the partners that landmarks give the corners have to be convex" {
-  dented = [
-    landmark(0, 0, 0, 0),
-    landmark(12, 0, 12, 0),
-    landmark(12, 12, 4, 4),
-    landmark(0, 12, 0, 12),
-  ]
-  expect Frame.fitted(square(12), dented) fails :target_not_convex
-}
-
-test "a landmark elsewhere on a fitted frame's edge may slide along it, but not leave it" {
-  sliding = stretched_sheet() + [landmark(6, 0, 7, 0)]
-  warp = Warp(Frame.fitted(square(12), sliding), sliding)
-  expect warp.forward(Point.at(3, 0)) == Point(Fraction(7, 2), Fraction(0))
-
-  leaving = stretched_sheet() + [landmark(6, 0, 6, 1)]
-  frame = Frame.fitted(square(12), leaving)
-  expect Warp(frame, leaving) fails Refusal { reason: :off_edge, landmarks: [5] }
-}
-
-test "a fit that flattens the sheet fails, even if the corners' landmarks are convex" {
-  crossed = [landmark(2, 6, 24, 6), landmark(10, 6, -12, 6)]
-  expect Frame.fitted(square(12), Frame.pinned(square(12)).corners() + crossed) fails :no_fit
-}
-
-test "a sheet whose corners are all landmarks is built in the frame that they make" (scene: Scene) {
-  (warp, inner) = scene.build()
-  landmarks = inner + scene.frame().corners()
-  expect Warp(Frame.fitted(scene.shape.corners(), landmarks), landmarks).pieces() == warp.pieces()
-}
-
-// A landmark on a corner, whose target may be a little way off.
-data Mark { corner: u8, right: Int where -2 <= it <= 2, up: Int where -2 <= it <= 2 }
-
-fn Mark.landmark(self, scene: Scene) -> Landmark {
-  corners = scene.shape.corners()
-  source = corners[Int(@corner) % corners.size]
-  moved = Point(source.x().add(Fraction(@right)), source.y().add(Fraction(@up)))
-  Landmark { source, target: scene.view.show(moved) }
-}
-
-test "a fitted frame is the model's, and no landmark that's its corner is outside or off it" (
-  scene: Scene,
-  marks: List<Mark>,
-) {
-  outline = scene.shape.corners()
-  on_corners = marks.first_items(4).map(mark => mark.landmark(scene))
-  landmarks = on_corners + scene.landmarks().first_items(3) + on_corners.last_items(1)
-  expected = model.fitted(outline, landmarks) catch error {
-    expect Frame.fitted(outline, landmarks) fails FrameError(given) and given == error
-    return
-  }
-
-  frame = Frame.fitted(outline, landmarks)
-  expect Set.of(frame.corners()) == Set.of(expected)
-  for pair in on_corners {
-    if landmarks.all(other => other.source != pair.source or other == pair) {
-      expect refusal_of(frame, [pair]) is none
-    }
-  }
+test "a frame needs three corners" {
+  expect Frame.pinned(square(4)[..each(0..3)]) fails :source_not_convex
 }
 
 fn closed<T: Copy>(corners: [T]) -> List<T> { corners + corners[..1] }

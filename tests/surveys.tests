@@ -1,8 +1,9 @@
-// Landmarks with mistakes among them, to be checked and weeded.
+// Landmarks with mistakes among them, to be fitted to, checked and weeded.
 
 import random
-import rubbersheet { Fraction, Framing, Landmark, Point, rectangle }
+import rubbersheet { Fraction, Frame, Framing, Landmark, Point, rectangle }
 import ./fixtures { landmark, points, square, staying }
+import ./model
 import ./scenes { Scene }
 
 // Returns a frame or its corners, and landmarks that are as careless as can be. Some are repeated,
@@ -134,4 +135,19 @@ pub fn one_road() -> List<Landmark> {
     landmark(500, 500, 500, 500),
     landmark(900, 500, 900, 500),
   ]
+}
+
+// The same, and one that's far enough from the road to settle a frame.
+pub fn one_off_the_road() -> List<Landmark> { one_road() + [landmark(500, 900, 500, 900)] }
+
+// Expects no corner to be over 100 standard deviations from the landmarks. It tries the directions
+// across the line through each two sources, one of which is across the road.
+pub fn expect_settled(frame: Frame, landmarks: [Landmark]) {
+  sources = Set.of(landmarks).keys().map(pair => pair.source)
+  for i, a in sources {
+    for b in sources[..i] {
+      across = Point(a.y().sub(b.y()), b.x().sub(a.x()))
+      expect not frame.corners().any(corner => model.is_far_along(across, sources, corner.source))
+    }
+  }
 }

@@ -9,8 +9,8 @@ import ./fixtures { landmark, pinned_square, points, square, staying }
 import ./model
 import ./scenes { refusal_of }
 import ./surveys {
-  careless, corner_pushed_in, disputed, dragging_typo, each_survey, extra_zero, four_on_a_circle,
-  just_three, one_moved_to,
+  careless, corner_pushed_in, disputed, dragging_typo, each_survey, expect_settled, extra_zero,
+  four_on_a_circle, just_three, one_moved_to, one_off_the_road, one_road, roadside,
 }
 
 fn weed_pinned(side: Int, landmarks: [Landmark], tolerance: Int) -> Weeded {
@@ -106,6 +106,18 @@ test "landmarks with no miss are kept, if they're enough to fit a frame to" {
   expect weeded.frame.corners()[2]
     == Landmark { source: Point.at(12, 12), target: Point(Fraction(12), Fraction(53, 4)) }
   expect weed_fitted(12, just_three()[..2], 0) fails FrameError.no_fit
+}
+
+test "landmarks along one road can't be weeded, and one that's off it isn't weeded out" {
+  expect weed_fitted(1000, one_road(), 5) fails FrameError.no_fit
+  weeded = weed_fitted(1000, one_off_the_road(), 5)
+  expect weeded.kept == [0, 1, 2, 3, 4, 5] and weeded.unchecked == [5]
+}
+
+test "weeding never leaves a frame with a corner far from the kept landmarks" (seed: Int) {
+  landmarks = roadside(seed)
+  weeded = weed_fitted(1000, landmarks, 1) catch _ { return }
+  expect_settled(weeded.frame, weeded.kept.map(index => landmarks[index]))
 }
 
 // In square 100, the first is a typo.

@@ -8,7 +8,7 @@ import ./fixtures { landmark, pinned_square, points, square }
 import ./model
 import ./surveys {
   careless, corner_pushed_in, disputed, dragging_typo, each_survey, extra_zero, four_on_a_circle,
-  just_three, one_moved_to,
+  just_three, one_moved_to, one_off_the_road, one_road,
 }
 
 fn check_in_square(side: Int, landmarks: [Landmark]) -> List<Finding> {
@@ -91,6 +91,16 @@ test "a landmark that the fit can't do without has no miss" {
   expect expected(check_landmarks(:corners(square(12)), just_three()))
     == "0: none, 2: none, 1: none"
   expect expected(check_landmarks(:corners(square(12)), just_three()[..2])) == "0: none, 1: none"
+}
+
+test "landmarks along one road have no miss, and nor has the one that's off it" {
+  on_road = check_landmarks(:corners(square(1000)), one_road())
+  expect on_road.map(finding => finding.index) == [2, 0, 3, 1, 4]
+  expect on_road.all(finding => finding.miss is none)
+
+  findings = check_landmarks(:corners(square(1000)), one_off_the_road())
+  expect findings.map(finding => finding.index) == [2, 4, 3, 0, 1, 5]
+  expect findings.map(finding => finding.miss is none) == [false, false, false, false, false, true]
 }
 
 test "corners that aren't convex fail, however few the landmarks are" {
