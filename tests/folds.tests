@@ -1,3 +1,5 @@
+// Curing folds by flips, and refusing those that remain.
+
 import random
 import rubbersheet { Landmark, Point, Refusal, Warp }
 import ./fixtures { landmark, pinned_square }

@@ -1,3 +1,5 @@
+// Warping a polyline that's within the frame.
+
 import rubbersheet { Fraction, Outside, Point, Warp }
 import ./fixtures { Spot, points, pyramid }
 import ./model

@@ -1,3 +1,5 @@
+// Building a warp, and mapping points through it.
+
 import rubbersheet { Fraction, Frame, Landmark, Outside, Point, Warp }
 import ./fixtures { Spot, landmark, pinned_square }
 import ./model

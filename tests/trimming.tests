@@ -1,3 +1,5 @@
+// Trimming a polyline that runs off the sheet.
+
 import random
 import rubbersheet { Fraction, Frame, Outside, Point, Trimmed, Warp }
 import ./fixtures { Spot, landmark, pinned_square, points, pyramid }
