@@ -43,10 +43,15 @@ fn inner_vertices(frame: Frame, landmarks: [Landmark]) -> List<Landmark> {
     result.has(pair) == (landmarks.has(pair) and not frame.has_corner(pair))
   }
 
-  // Sorting makes the mesh the same for any order of the landmarks.
-  var vertices = Set.of(landmarks).difference(Set.of(frame.corners())).keys()
-  vertices.sort_with((a, b) => a.source.precedes(b.source))
-  vertices
+  in_vertex_order(Set.of(landmarks).difference(Set.of(frame.corners())).keys())
+}
+
+// Puts landmarks with different sources in the order that a mesh numbers them, after the corners.
+// Where points share a circle, that order decides the triangles. So it mustn't depend on how the
+// landmarks were listed, and checking and weeding have to use the same one as a warp.
+pub fn in_vertex_order(take landmarks: List<Landmark>) -> List<Landmark> {
+  landmarks.sort_with((a, b) => a.source.precedes(b.source))
+  landmarks
 }
 
 // Names the landmarks at the corners of the folded faces.

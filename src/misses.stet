@@ -4,6 +4,7 @@ import ./delaunay
 import ./fraction { Fraction }
 import ./frame { FrameError, Landmark }
 import ./framing { Framer, Framing }
+import ./layout { in_vertex_order }
 import ./point { Point }
 import ./sheet { Sheet }
 import ./surround { face_around }
@@ -84,12 +85,10 @@ fn expected_targets(framing: Framing, landmarks: [Landmark]) -> Map<Point, Point
   outline = framing.outline()
   inside = Set.of(landmarks).keys().filter(pair => outline.holds(pair.source))
   by_source = inside.group_by(pair => pair.source)
-  var vertices =
+  vertices = in_vertex_order(
     inside.filter(pair => by_source[pair.source].size == 1 and not outline.corners.has(pair.source))
+  )
 
-  // This is the order that a warp gives its vertices, so the mesh is the one that it would start
-  // with.
-  vertices.sort_with((a, b) => a.source.precedes(b.source))
   sheet = Sheet(outline, vertices.map(pair => pair.source))
   mesh = delaunay.triangulate(sheet)
   framer = Framer(framing, inside)

@@ -5,6 +5,7 @@ import ./delaunay { triangulate }
 import ./fraction { Fraction }
 import ./frame { Landmark }
 import ./framing { Framer, Framing }
+import ./layout { in_vertex_order }
 import ./mesh { Face }
 import ./misses { Miss, comes_before }
 import ./outline { Outline }
@@ -22,8 +23,8 @@ fn Suspect.outranks(self, other: Suspect?) -> Bool {
 }
 
 pub type Recheck {
-  // The corners, and then the other sources in the order that a check gives its vertices. A site's
-  // number is its place in `sheet.points`, and in `sites`.
+  // The corners, and then the other sources in vertex order. A site's number is its place in
+  // `sheet.points`, and in `sites`.
   sheet: Sheet,
   sites: List<Site>,
   numbers: Map<Point, Size>,
@@ -46,9 +47,9 @@ pub fn Recheck.new(
   tolerance: Fraction,
 ) -> Recheck {
   by_source = Set.of(landmarks).keys().group_by(pair => pair.source)
-  var sources = by_source.keys().filter(source => not outline.corners.has(source))
-  sources.sort_with((a, b) => a.precedes(b))
-  sheet = Sheet(outline, sources)
+  one_each = by_source.map((_, pairs) => pairs[0])
+  inner = in_vertex_order(one_each.filter(pair => not outline.corners.has(pair.source)))
+  sheet = Sheet(outline, inner.map(pair => pair.source))
 
   // A corner keeps this face, which carries it to its partner. The others are about to get theirs.
   count = outline.corners.size
