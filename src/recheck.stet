@@ -7,20 +7,12 @@ import ./frame { Landmark }
 import ./framing { Framer, Framing }
 import ./layout { in_vertex_order }
 import ./mesh { Face }
-import ./misses { Miss, comes_before }
 import ./outline { Outline }
 import ./point { Point }
 import ./sheet { Sheet }
-import ./surround { Surround }
+import ./surround { Surround, faces_holding }
+import ./suspect { Suspect, first_listed }
 import ./triangle { Triangle, carry }
-
-pub data Suspect { landmark: Landmark, miss: Miss? }
-
-// Whether a check lists this one first. It does if there's no other.
-fn Suspect.outranks(self, other: Suspect?) -> Bool {
-  rival = other else return true
-  comes_before(@landmark, @miss, rival.landmark, rival.miss)
-}
 
 pub type Recheck {
   // The corners, and then the other sources in vertex order. A site's number is its place in
@@ -153,7 +145,7 @@ fn Recheck.standing_of(self, number: Size) -> Standing {
   }
 
   suspect = first_listed(@sites[number].pairs, @carry_in(face, number, partners))
-  if @is_too_far(suspect) { :beyond(suspect) } else { :within }
+  if suspect.is_too_far(@squared_tolerance) { :beyond(suspect) } else { :within }
 }
 
 // Returns the landmark that a check lists first, if its miss is longer than the tolerance.
@@ -178,7 +170,7 @@ pub fn Recheck.worst(self) -> Suspect? {
 
 fn Recheck.challenge(self, edit worst: Suspect?, number: Size) {
   suspect = first_listed(@sites[number].pairs, @expected(number))
-  if @is_too_far(suspect) and suspect.outranks(worst) { worst = suspect }
+  if suspect.is_too_far(@squared_tolerance) and suspect.outranks(worst) { worst = suspect }
 }
 
 // A tie of more points than this has too many triangles to be worth trying. It takes a frame with
@@ -190,21 +182,10 @@ fn Recheck.may_outrank(self, number: Size, worst: Suspect?) -> Bool {
   Site { pairs, around, .. } = @sites[number]
   if around.tie.size > largest_tried_tie { return true }
   frame = @framer.frame_without(pairs) else return false
-  for i, a in around.tie {
-    for b in around.tie[..i] {
-      for c in around.tie[..i] {
-        face = Face { a, b, c }
-        if not @sheet.is_upright(face) or not @sheet.check_covers(face, @sheet.points[number]) {
-          continue
-        }
-
-        suspect = first_listed(pairs, @carry_in(face, number, frame.target.corners))
-        if @is_too_far(suspect) and suspect.outranks(worst) { return true }
-      }
-    }
-  }
-
-  false
+  faces_holding(@sheet, around.tie, @sheet.points[number]).any(face => {
+    suspect = first_listed(pairs, @carry_in(face, number, frame.target.corners))
+    suspect.is_too_far(@squared_tolerance) and suspect.outranks(worst)
+  })
 }
 
 // Returns the one of these that a check lists first, or none if there are none.
@@ -216,21 +197,6 @@ pub fn Recheck.first_of(self, landmarks: [Landmark]) -> Suspect? {
   }
 
   first
-}
-
-// The same, for one or more landmarks that share a source, and so an expected target.
-fn first_listed(pairs: [Landmark], expected: Point?) -> Suspect {
-  var first: Suspect? = none
-  for pair in pairs {
-    suspect = Suspect { landmark: pair, miss: expected.map(place => Miss(pair.target, place)) }
-    if suspect.outranks(first) { first = suspect }
-  }
-
-  first else panic("there's a landmark")
-}
-
-fn Recheck.is_too_far(self, suspect: Suspect) -> Bool {
-  suspect.miss is some(miss) and miss.squared_length.compare(@squared_tolerance) > 0
 }
 
 // Returns where the landmarks at the other sites would put this one, if anywhere.

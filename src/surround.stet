@@ -46,6 +46,24 @@ fn rebuilt_face(mesh: Mesh, sheet: Sheet, p: Point) -> Face {
   Face { a: renumbered[0], b: renumbered[1], c: renumbered[2] }
 }
 
+// Returns each triangle of these vertices that holds p. However a tie among them is broken, the
+// face around p is one of those.
+pub fn faces_holding(sheet: Sheet, vertices: [Size], p: Point) -> List<Face> {
+  all_faces(vertices).filter(face => sheet.is_upright(face) and sheet.check_covers(face, p))
+}
+
+// Returns each three of the vertices, both ways around.
+fn all_faces(vertices: [Size]) -> List<Face> {
+  var faces = List<Face>()
+  for i, a in vertices {
+    for j, b in vertices[..i] {
+      for c in vertices[..j] { faces.extend([Face { a, b, c }, Face { a, b: c, c: b }]) }
+    }
+  }
+
+  faces
+}
+
 // Returns the triangle of the corners and `neighbors` that holds p, and that none of them intrudes
 // on.
 fn delaunay_face(sheet: Sheet, neighbors: [Size], p: Point) -> Face {

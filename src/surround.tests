@@ -55,3 +55,13 @@ test "a point may be on the edge between a tie of four sources and one that need
   sources = points([(5, 5), (0, 1), (2, 5), (5, 1), (2, 1), (0, 2)])
   expect_surrounded(square(6), sources, [Point.at(5, 2)])
 }
+
+test "a point is in one triangle for each way of cutting a square, or two if it's on the cut" {
+  sheet = Sheet(Outline.of(square(6)) else panic("it's convex"), [])
+  (p, expected) =
+    each((Point.at(3, 1), 2), (Point.at(1, 1), 3), (Point.at(3, 3), 4), (Point.at(7, 1), 0))
+
+  faces = faces_holding(sheet, [2, 0, 1, 3], p)
+  expect faces.size == expected and Set.of(faces.map(face => face.from_lowest())).size == expected
+  expect faces.all(face => sheet.is_upright(face) and sheet.check_covers(face, p))
+}

@@ -4,8 +4,9 @@ import ./fraction { Fraction }
 import ./frame { Frame, FrameError, Landmark }
 import ./framing { Framing }
 import ./misses { Finding, Miss, check_landmarks }
-import ./recheck { Recheck, Suspect }
+import ./recheck { Recheck }
 import ./refusal { Reason }
+import ./suspect { Suspect }
 import ./warp { Warp }
 
 // `kept` has indexes in rising order, and `dropped` is in the order that the landmarks went.
