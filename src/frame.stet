@@ -32,34 +32,54 @@ pub fn Frame.new(corners: [Landmark]) -> Frame fails FrameError {
     every pair: Landmark { result.has_corner(pair) == corners.has(pair) }
   }
 
-  ring = without_closing(corners)
-  given = Outline.of(ring.map(corner => corner.source)) else fail :source_not_convex
+  (ordered, source) = in_frame_order(corners, corner => corner.source)
+  Frame.stretching(source, ordered.map(corner => corner.target))
+}
 
-  // The corners are kept counterclockwise from the leftmost, so that a warp doesn't depend on how
-  // they were listed.
+// Makes the frame that takes each of the source's corners to the partner in the same place.
+fn Frame.stretching(take source: Outline, partners: [Point]) -> Frame fails FrameError {
+  proved require source.sense == 1, partners.size == source.corners.size
+
+  Frame { source, target: Outline.of(partners) else fail :target_not_convex }
+}
+
+// Returns the outline that any frame with these corners has on the source.
+pub fn source_outline(corners: [Point]) -> Outline fails FrameError {
+  claim if succeeds {
+    result.sense == 1 and every p: Point { result.corners.has(p) == corners.has(p) }
+  }
+
+  in_frame_order(corners, corner => corner).1
+}
+
+// Returns the corners counterclockwise from the leftmost, and their outline on the source. Every
+// frame keeps them in that order, so that a warp doesn't depend on how they were listed.
+fn in_frame_order<T: Copy + Equal>(corners: [T], source_of: fn(T) -> Point) -> (List<T>, Outline)
+    fails FrameError {
+  ring = without_closing(corners)
+  given = Outline.of(ring.map(source_of)) else fail :source_not_convex
   var first = 0
-  for i, corner in ring {
-    if corner.source.precedes(ring[first].source) { first = i }
+  for i, corner in given.corners {
+    if corner.precedes(given.corners[first]) { first = i }
   }
 
   ordered = listed_from(ring, first, given.sense)
-  source = Outline.of(ordered.map(corner => corner.source)) else panic("it's the same polygon")
-  if source.sense != 1 { panic("the corners were put in counterclockwise order") }
-  target = Outline.of(ordered.map(corner => corner.target)) else fail :target_not_convex
-  Frame { source, target }
+  outline = Outline.of(ordered.map(source_of)) else panic("it's the same polygon")
+  if outline.sense != 1 { panic("the corners were put in counterclockwise order") }
+  (ordered, outline)
 }
 
 // Leaves out the last corner if it repeats the first.
-fn without_closing(corners: [Landmark]) -> [Landmark] {
-  claim every pair: Landmark { result.has(pair) == corners.has(pair) }
+fn without_closing<T: Equal>(corners: [T]) -> [T] {
+  claim every corner: T { result.has(corner) == corners.has(corner) }
 
   if corners is [first, .., last] and first == last { corners[..corners.size - 1] } else { corners }
 }
 
 // Goes once around the corners, forward if `step` is 1 and backward if it's -1.
-fn listed_from(corners: [Landmark], first: Size, step: Int) -> List<Landmark> {
+fn listed_from<T: Copy + Equal>(corners: [T], first: Size, step: Int) -> List<T> {
   require first < corners.size, step == 1 or step == -1
-  claim every pair: Landmark { result.has(pair) == corners.has(pair) }
+  claim every corner: T { result.has(corner) == corners.has(corner) }
 
   rotated = corners[first..] + corners[..first]
   if step == 1 { rotated } else { rotated[..1] + rotated[1..].reversed() }

@@ -1,7 +1,7 @@
 // Where the frame comes from when landmarks are checked or weeded.
 
 import ./fit { Sums }
-import ./frame { Frame, FrameError, Landmark, sums_of }
+import ./frame { Frame, FrameError, Landmark, source_outline, sums_of }
 import ./outline { Outline }
 import ./point { Point }
 
@@ -12,7 +12,7 @@ pub type Framing = frame(Frame) | corners(List<Point>)
 internal fn Framing.outline(self) -> Outline fails FrameError {
   match self {
     :frame(given) => given.source
-    :corners(points) => Frame.pinned(points).source
+    :corners(points) => source_outline(points)
   }
 }
 
