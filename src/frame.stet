@@ -1,8 +1,9 @@
-// Landmarks, and the frame around them.
+// Landmarks, and the frame around them. All that it takes to fit a frame is in fitting/.
 
-import ./fit { Sums }
 import ./outline { Outline }
 import ./point { Point }
+
+part fitting/fitter
 
 // A pair of matching points: where a feature is on the old sheet, and where it belongs.
 pub data Landmark { source: Point, target: Point }
@@ -94,117 +95,6 @@ pub fn Frame.pinned(corners: [Point]) -> Frame fails FrameError {
   }
 
   Frame(corners.map(corner => Landmark { source: corner, target: corner }))
-}
-
-// Makes a frame from its corners on the source. A corner that's a landmark's source takes that
-// landmark's target, unless the landmarks there disagree. The other partners come from the one
-// affine transform that fits all the landmarks best. Leave a margin around those that aren't on a
-// corner, or one that strays from that fit may land outside the frame. No corner may be more than
-// 100 standard deviations from the mean of the landmarks' sources, along any direction.
-pub fn Frame.fitted(corners: [Point], landmarks: [Landmark]) -> Frame fails FrameError {
-  claim if succeeds {
-    every p: Point { result.source.corners.has(p) == corners.has(p) }
-  }
-
-  claim if succeeds {
-    every landmark in landmarks {
-      if corners.has(landmark.source) and is_undisputed(landmarks, landmark) {
-        result.has_corner(landmark)
-      }
-    }
-  }
-
-  // So such a landmark is never refused as being outside the frame.
-  claim if succeeds {
-    every landmark in landmarks {
-      if corners.has(landmark.source) and is_undisputed(landmarks, landmark) {
-        result.source.encloses(landmark.source) and result.target.encloses(landmark.target)
-      }
-    }
-  }
-
-  claim if succeeds {
-    every p in corners { sums_of(landmarks).spread().is_near(p) }
-  }
-
-  Frame.from_sums(corners, sums_of(landmarks), landmarks)
-}
-
-// The same as `fitted`, given the landmarks' sums. Of the landmarks themselves, it only needs those
-// that are on corners.
-internal fn Frame.from_sums(corners: [Point], sums: Sums, landmarks: [Landmark]) -> Frame
-    fails FrameError {
-  claim if succeeds {
-    every p: Point { result.source.corners.has(p) == corners.has(p) }
-  }
-
-  claim if succeeds {
-    every landmark in landmarks {
-      if corners.has(landmark.source) and is_undisputed(landmarks, landmark) {
-        result.has_corner(landmark)
-      }
-    }
-  }
-
-  claim if succeeds {
-    every p in corners { sums.spread().is_near(p) }
-  }
-
-  fit = sums.fit() else fail :no_fit
-
-  // An affine transform keeps a polygon convex, unless it flattens everything onto one line. That's
-  // no fit, even if landmarks would give every corner a better partner.
-  estimates = corners.map(corner => Landmark { source: corner, target: fit.apply(corner) })
-  _ = Frame(estimates) catch :target_not_convex { fail :no_fit }
-
-  chosen = prefer_landmarks(estimates, landmarks)
-  frame = Frame(chosen)
-
-  // This comes last, so that a frame which isn't convex fails for that.
-  spread = sums.spread()
-  if not corners.all(corner => spread.reaches(corner)) { fail :no_fit }
-
-  prove every i in 0..corners.size {
-    chosen[i].source == corners[i] and frame.has_corner(chosen[i])
-  }
-
-  prove every i, p in frame.source.corners {
-    chosen.has(Landmark { source: p, target: frame.target.corners[i] })
-  }
-
-  frame
-}
-
-// Returns the sums for a fit, in which a repeated landmark counts once.
-pub fn sums_of(landmarks: [Landmark]) -> Sums {
-  var sums = Sums()
-  for pair in Set.of(landmarks) { sums.add(pair.source, pair.target) }
-  sums
-}
-
-// Replaces each corner by the landmark that's on it, unless there are several that disagree.
-fn prefer_landmarks(corners: [Landmark], landmarks: [Landmark]) -> List<Landmark> {
-  claim result.size == corners.size
-  claim every i, corner in corners {
-    result[i].source == corner.source and every landmark in landmarks {
-      if landmark.source == corner.source and is_undisputed(landmarks, landmark) {
-        result[i] == landmark
-      }
-    }
-  }
-
-  by_source = landmarks.group_by(pair => pair.source)
-  corners.map(corner => {
-    given = by_source.get(corner.source) else return corner
-    if given.all(pair => pair == given[0]) { given[0] } else { corner }
-  })
-}
-
-// Whether all the landmarks with this one's source agree about its target.
-spec fn is_undisputed(landmarks: [Landmark], landmark: Landmark) -> Bool {
-  every other in landmarks {
-    if other.source == landmark.source { other.target == landmark.target }
-  }
 }
 
 // Returns the corners and their partners, counterclockwise around the source.

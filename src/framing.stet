@@ -1,7 +1,6 @@
 // Where the frame comes from when landmarks are checked or weeded.
 
-import ./fit { Sums }
-import ./frame { Frame, FrameError, Landmark, source_outline, sums_of }
+import ./frame { Fitter, Frame, FrameError, Landmark, source_outline }
 import ./outline { Outline }
 import ./point { Point }
 
@@ -23,39 +22,30 @@ internal fn Framing.frame_for(self, landmarks: [Landmark]) -> Frame fails FrameE
   }
 }
 
-// Makes the frame for all of some landmarks but those with one source, without visiting the rest.
-pub type Framer = given(Frame) | fitting(Fitting)
+// A check leaves each source out in turn. This gives the frame for the landmarks that remain.
+pub type LeaveOneOut = given(Frame) | fitted(Fitter)
 
-type Fitting { corners: List<Point>, sums: Sums, on_corners: List<Landmark> }
-
-pub fn Framer.new(framing: Framing, landmarks: [Landmark]) -> Framer {
+pub fn LeaveOneOut.new(framing: Framing, landmarks: [Landmark]) -> LeaveOneOut {
   match framing {
     :frame(given) => :given(given)
-    :corners(corners) => {
-      on_corners = landmarks.filter(pair => corners.has(pair.source))
-      :fitting(Fitting { corners, sums: sums_of(landmarks), on_corners })
-    }
+    :corners(corners) => :fitted(Fitter(corners, landmarks))
   }
 }
 
 // Leaves one of the landmarks out for good.
-pub fn Framer.remove(edit self, pair: Landmark) {
-  if edit self is :fitting(fitting) {
-    fitting.sums.remove(pair.source, pair.target)
-    fitting.on_corners.retain(other => other != pair)
-  }
+pub fn LeaveOneOut.remove(edit self, pair: Landmark) {
+  if edit self is :fitted(fitter) { fitter.remove(pair) }
 }
 
 // `left_out` has each of the landmarks with one source, once. Returns none if the frame can't be
 // fitted without them.
-pub fn Framer.frame_without(self, left_out: [Landmark]) -> Frame? {
+pub fn LeaveOneOut.frame_without(self, left_out: [Landmark]) -> Frame? {
   match self {
     :given(frame) => frame
-    :fitting(fitting) => {
-      var sums = copy fitting.sums
-      for pair in left_out { sums.remove(pair.source, pair.target) }
-      on_corners = fitting.on_corners.filter(pair => not left_out.has(pair))
-      Frame.from_sums(fitting.corners, sums, on_corners) catch _ { return none }
+    :fitted(fitter) => {
+      var rest = copy fitter
+      for pair in left_out { rest.remove(pair) }
+      rest.frame() catch _ { return none }
     }
   }
 }

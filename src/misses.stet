@@ -3,7 +3,7 @@
 import ./delaunay
 import ./fraction { Fraction }
 import ./frame { FrameError, Landmark }
-import ./framing { Framer, Framing }
+import ./framing { Framing, LeaveOneOut }
 import ./layout { in_vertex_order }
 import ./point { Point }
 import ./sheet { Sheet }
@@ -91,11 +91,11 @@ fn expected_targets(framing: Framing, landmarks: [Landmark]) -> Map<Point, Point
 
   sheet = Sheet(outline, vertices.map(pair => pair.source))
   mesh = delaunay.triangulate(sheet)
-  framer = Framer(framing, inside)
+  frames = LeaveOneOut(framing, inside)
 
   var expected = Map<Point, Point>()
   for source, pairs in by_source {
-    frame = framer.frame_without(pairs) else continue
+    frame = frames.frame_without(pairs) else continue
 
     // Every frame lists its corners in one order, so these line up with the sheet's first vertices.
     partners = frame.target.corners

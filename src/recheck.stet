@@ -4,7 +4,7 @@
 
 import ./fraction { Fraction }
 import ./frame { Landmark }
-import ./framing { Framer, Framing }
+import ./framing { Framing, LeaveOneOut }
 import ./outline { Outline }
 import ./point { Point }
 import ./sites { Sites }
@@ -14,7 +14,7 @@ import ./suspect { Suspect, first_listed }
 pub type Recheck {
   sites: Sites,
   standings: List<Standing>,
-  framer: Framer,
+  frames: LeaveOneOut,
   squared_tolerance: Fraction,
 }
 
@@ -41,7 +41,7 @@ pub fn Recheck.new(
   var recheck = Recheck {
     sites: Sites(outline, landmarks),
     standings: [],
-    framer: Framer(framing, landmarks),
+    frames: LeaveOneOut(framing, landmarks),
     squared_tolerance: tolerance.mul(tolerance),
   }
 
@@ -51,7 +51,7 @@ pub fn Recheck.new(
 
 // Drops one of the landmarks that remain.
 pub fn Recheck.remove(edit self, pair: Landmark) {
-  @framer.remove(pair)
+  @frames.remove(pair)
   changed = @sites.remove(pair)
   for number in changed { @standings[number] = @standing_of(number) }
 }
@@ -61,9 +61,9 @@ fn Recheck.standing_of(self, number: Size) -> Standing {
   if pairs.is_empty() { return :within_tolerance }
   if @sites.is_tied(number) { return :depends_on_tie }
 
-  expected = match @framer {
+  expected = match @frames {
     :given(frame) => @sites.expected(number, frame)
-    :fitting(_) => @sites.expected_in_any_frame(number) else return :depends_on_fit
+    :fitted(_) => @sites.expected_in_any_frame(number) else return :depends_on_fit
   }
 
   suspect = first_listed(pairs, expected)
@@ -99,7 +99,7 @@ fn Recheck.challenge(self, edit worst: Suspect?, number: Size) {
 // Whether any way of breaking a site's tie could make it the worst.
 fn Recheck.may_be_worse(self, number: Size, worst: Suspect?) -> Bool {
   pairs = @sites.pairs_at(number)
-  frame = @framer.frame_without(pairs) else return false
+  frame = @frames.frame_without(pairs) else return false
   @sites.may_expect(number, frame, expected => @is_worse(first_listed(pairs, expected), worst))
 }
 
@@ -120,5 +120,5 @@ pub fn Recheck.first_of(self, landmarks: [Landmark]) -> Suspect? {
 
 // Returns where the landmarks at the other sites would put this one, if anywhere.
 fn Recheck.expected(self, number: Size) -> Point? {
-  @sites.expected(number, try @framer.frame_without(@sites.pairs_at(number)))
+  @sites.expected(number, try @frames.frame_without(@sites.pairs_at(number)))
 }

@@ -1,7 +1,7 @@
 // How far from some points a fit to them can be trusted.
 
 import big { Integer }
-import ./point { Point }
+import ../point { Point }
 
 // Beyond this many standard deviations, a fit magnifies small errors enough to mirror a map.
 const most_deviations = 100

@@ -1,15 +1,15 @@
 // An exact least-squares fit of one affine transform to pairs of points.
 
 import big { Integer }
-import ./fraction { divide_exactly }
-import ./point { Point }
+import ../fraction { divide_exactly }
+import ../point { Point }
 import ./spread { Spread }
 
 // A number for each of a source's x, its y and the constant 1.
 type Row = [Integer; 3]
 
-// A target's coordinates as functions of the source, times `scale`.
-pub type Fit { x: Row, y: Row, scale: Integer }
+// An affine transform: a target's coordinates as functions of the source, times `scale`.
+pub type Affine { x: Row, y: Row, scale: Integer }
 
 // All that a fit needs to know about its pairs. A pair can be taken out again, so a fit to all but
 // a few doesn't have to visit the rest.
@@ -50,13 +50,13 @@ fn Sums.add_times(edit self, times: Int, source: Point, target: Point) {
 
 // Returns the transform that takes each source closest to its target. Returns none if the sources
 // are all in line, since many transforms then do equally well.
-pub fn Sums.fit(self) -> Fit? {
+pub fn Sums.best_transform(self) -> Affine? {
   // The first three rows are the matrix of the normal equations, which Cramer's rule solves.
   [a, b, c, target_x, target_y] = @rows
   (per_x, per_y, at_origin) = (cross(b, c), cross(c, a), cross(a, b))
   determinant = dot(a, per_x)
   if determinant.is_zero() { return none }
-  Fit {
+  Affine {
     x: [dot(per_x, target_x), dot(per_y, target_x), dot(at_origin, target_x)],
     y: [dot(per_x, target_y), dot(per_y, target_y), dot(at_origin, target_y)],
     scale: determinant,
@@ -76,10 +76,13 @@ pub fn Sums.spread(self) -> Spread {
   }
 }
 
-pub fn Fit.apply(self, p: Point) -> Point {
+pub fn Affine.apply(self, p: Point) -> Point {
   position = row_of(p)
   Point.ratio(dot(@x, position), dot(@y, position), @scale.mul(p.scale))
 }
+
+// Whether it takes the whole plane onto one line or point. If not, it keeps any polygon convex.
+pub fn Affine.flattens(self) -> Bool { minor(@x, @y, 0, 1).is_zero() }
 
 // Returns x, y and 1, times the point's scale.
 fn row_of(p: Point) -> Row { [p.scaled_x, p.scaled_y, p.scale] }

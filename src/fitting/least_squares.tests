@@ -1,7 +1,8 @@
-import ./fraction { Fraction }
-import ./point { turn }
+import ../fraction { Fraction }
+import ../point { turn }
+import /tests/fixtures { Spot, square }
 
-fn sums_of(sources: [Point], targets: [Point]) -> Sums {
+fn sums_of_pairs(sources: [Point], targets: [Point]) -> Sums {
   var sums = Sums()
   for i, source in sources { sums.add(source, targets[i]) }
   sums
@@ -11,7 +12,7 @@ fn sums_of(sources: [Point], targets: [Point]) -> Sums {
 test "no other transform fits better" (pairs: List<(i8, i8, i8, i8)>) {
   sources = pairs.map(pair => Point(Fraction(pair.0, 3), Fraction(pair.1)))
   targets = pairs.map(pair => Point(Fraction(pair.2), Fraction(pair.3, 10)))
-  fit = sums_of(sources, targets).fit() else {
+  fit = sums_of_pairs(sources, targets).best_transform() else {
     expect sources.all(a => sources.all(b => turn(sources[0], a, b) == 0))
     return
   }
@@ -38,12 +39,21 @@ fn point_of(x: Ratio, y: Ratio) -> Point {
 test "taking pairs out leaves the fit of the rest" (pairs: List<[Ratio; 4]>) {
   sources = pairs.map(pair => point_of(pair[0], pair[1]))
   targets = pairs.map(pair => point_of(pair[2], pair[3]))
-  var sums = sums_of(sources, targets)
+  var sums = sums_of_pairs(sources, targets)
   for i, source in sources.first_items(4) {
     sums.remove(source, targets[i])
-    rest = sums_of(sources[i + 1..], targets[i + 1..])
+    rest = sums_of_pairs(sources[i + 1..], targets[i + 1..])
     for p in [Point.at(0, 0), Point.at(1, 0), Point.at(0, 1)] {
-      expect sums.fit().map(fit => fit.apply(p)) == rest.fit().map(fit => fit.apply(p))
+      expect sums.best_transform().map(fit => fit.apply(p))
+        == rest.best_transform().map(fit => fit.apply(p))
     }
   }
+}
+
+test "a transform flattens the plane just when it puts a triangle's corners in line" (
+  spots: [Spot<2>; 3],
+) {
+  (sources, targets) = (square(4)[..3], spots.map(spot => spot.point()))
+  transform = sums_of_pairs(sources, targets).best_transform() else panic("they aren't in line")
+  expect transform.flattens() == (turn(targets[0], targets[1], targets[2]) == 0)
 }
