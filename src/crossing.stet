@@ -13,18 +13,18 @@ pub proof fn crosses_at_exit(
   start: Point,
   end: Point,
   at: Point,
-  crossing: Point,
+  meeting: Point,
 ) {
   require sheet.has_upright(exit), sheet.is_exit(exit, start, end)
   require at.is_between(start, end), sheet.covers(exit, at)
-  require crossing.is_mean(start, end, Weights {
+  require meeting.is_mean(start, end, Weights {
     start: -area(sheet.points[exit.a], sheet.points[exit.b], end),
     end: area(sheet.points[exit.a], sheet.points[exit.b], start),
   })
 
-  claim crossing.is_between(start, end)
-    and sheet.covers(exit, crossing)
-    and sheet.depth(exit, crossing) == 0
+  claim meeting.is_between(start, end)
+    and sheet.covers(exit, meeting)
+    and sheet.depth(exit, meeting) == 0
 
   spec sense = sheet.outline.sense
   spec (a, b, c) = (sheet.points[exit.a], sheet.points[exit.b], sheet.points[exit.c])
@@ -43,13 +43,13 @@ pub proof fn crosses_at_exit(
   }
 
   // Negating both weights leaves the mean where it is.
-  prove crossing.is_mean(start, end, weights)
+  prove meeting.is_mean(start, end, weights)
 
   // That mean is in line with the edge. The search is long without this step and the last.
   prove mean_depth(sense, a, b, start, end, weights) == 0
-  side_of_mean(sense, a, b, start, end, weights, crossing)
-  side_of_mean(sense, b, c, start, end, weights, crossing)
-  side_of_mean(sense, c, a, start, end, weights, crossing)
+  side_of_mean(sense, a, b, start, end, weights, meeting)
+  side_of_mean(sense, b, c, start, end, weights, meeting)
+  side_of_mean(sense, c, a, start, end, weights, meeting)
 }
 
 pub spec fn mean_depth(

@@ -107,7 +107,7 @@ pub fn Mesh.sides(self) -> List<Face> {
 }
 
 // Returns the faces whose first edge has no face on its other side.
-pub fn Mesh.rim(self) -> List<Face> {
+pub fn Mesh.outer_sides(self) -> List<Face> {
   claim every side: Face {
     if @has(side) and @across(side) is none { result.has(side) }
   }

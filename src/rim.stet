@@ -13,7 +13,7 @@ type Fan { vertex: Size, spokes: List<Size> }
 pub type Rim { edges: List<List<Fan>> }
 
 pub fn Rim.new(mesh: Mesh, corner_count: Size) -> Rim {
-  next_on_frame = Map.of(mesh.rim(), side => (side.a, side.b))
+  next_on_frame = Map.of(mesh.outer_sides(), side => (side.a, side.b))
   edges = List.filled_by(corner_count, corner => {
     var fans = List<Fan>(), vertex = corner
     while fans.is_empty() or vertex >= corner_count {

@@ -25,12 +25,12 @@ fn expect_surrounded(corners: [Point], sources: [Point], probes: [Point]) {
       expect triangulate(rest).has(Face { a: found[0], b: found[1], c: found[2] })
     } else {
       // Every Delaunay mesh has the edges around the ring, so no choice affects a point on one.
-      rim = face.rotations().filter(side => ring.all(other => sheet.side(side, other) >= 0))
-      if rim.any(side => sheet.side(side, p) == 0) { continue }
+      ring_sides = face.rotations().filter(side => ring.all(other => sheet.side(side, other) >= 0))
+      if ring_sides.any(side => sheet.side(side, p) == 0) { continue }
 
       // The face is a slice of the fan from the leftmost point on its circle.
       ring.sort_with((a, b) => a.precedes(b))
-      expect rim.any(side => sheet.points[side.c] == ring[0])
+      expect ring_sides.any(side => sheet.points[side.c] == ring[0])
     }
   }
 }

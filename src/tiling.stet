@@ -27,7 +27,7 @@ pub fn check_tiling(mesh: Mesh, sheet: Sheet) -> Bool {
     sheet.upright_from_any_edge(face)
   }
 
-  mesh.rim().all(side => check_on_outline(sheet, side)) and check_anchor(mesh, sheet, faces)
+  mesh.outer_sides().all(side => check_on_outline(sheet, side)) and check_anchor(mesh, sheet, faces)
 }
 
 fn check_on_outline(sheet: Sheet, side: Face) -> Bool {

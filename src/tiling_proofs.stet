@@ -6,8 +6,8 @@
 part of tiling
 
 import ./vector {
-  Vector, cramer, crossing, crossings_add_up, det, det_is_area, det_symmetries, nudge_keeps_side,
-  sign_of_product,
+  Vector, cramer, crossing_sign, crossings_add_up, det, det_is_area, det_symmetries,
+  nudge_keeps_side, sign_of_product,
 }
 
 spec fn lift(sheet: Sheet, p: Point) -> Vector { Vector.of(sheet.outline.sense, p) }
@@ -147,7 +147,7 @@ proof fn probe_is_near(mesh: Mesh, sheet: Sheet, p: Point, face: Face) {
   prove every side: Face {
     if mesh.has(side) and mesh.across(side) is none { depth(sheet, side, q) > 0 }
   } by {
-    probe_is_within_rim(mesh, sheet, p, face, side)
+    probe_is_behind_outer_side(mesh, sheet, p, face, side)
   }
 
   prove mesh.has(face.next()) and mesh.has(face.next().next())
@@ -161,21 +161,21 @@ proof fn probe_is_near(mesh: Mesh, sheet: Sheet, p: Point, face: Face) {
   det_symmetries(c, a, b)
 }
 
-proof fn probe_is_within_rim(mesh: Mesh, sheet: Sheet, p: Point, face: Face, side: Face) {
+proof fn probe_is_behind_outer_side(mesh: Mesh, sheet: Sheet, p: Point, face: Face, side: Face) {
   require mesh.has(side), sheet.has_upright(side), is_on_outline(sheet, side)
   require sheet.has_upright(face), sheet.is_enclosed(), sheet.outline.encloses(p)
   claim depth(sheet, side, probe(mesh, sheet, p, face)) > 0
 
   probe_side(mesh, sheet, p, face, side)
-  rim_faces_inward(sheet, side, sheet.points[face.a])
+  outer_side_faces_inward(sheet, side, sheet.points[face.a])
 
-  // No other corner of the face is beyond the rim either.
-  rim_faces_inward(sheet, side, sheet.points[face.b])
-  rim_faces_inward(sheet, side, sheet.points[face.c])
+  // No other corner of the face is beyond that side either.
+  outer_side_faces_inward(sheet, side, sheet.points[face.b])
+  outer_side_faces_inward(sheet, side, sheet.points[face.c])
 }
 
 // No point within the outline is beyond an edge that lies along it.
-proof fn rim_faces_inward(sheet: Sheet, side: Face, p: Point) {
+proof fn outer_side_faces_inward(sheet: Sheet, side: Face, p: Point) {
   require sheet.has_upright(side), is_on_outline(sheet, side), sheet.outline.encloses(p)
   claim sheet.depth(side, p) >= 0 and depth(sheet, side, lift(sheet, p)) >= 0
 
@@ -247,7 +247,7 @@ spec fn twin(mesh: Mesh, side: Face) -> Face { mesh.across(side) else side }
 
 spec fn crossed(sheet: Sheet, side: Face, p: Vector, q: Vector) -> Int {
   opaque
-  crossing(vertex(sheet, side.a), vertex(sheet, side.b), p, q)
+  crossing_sign(vertex(sheet, side.a), vertex(sheet, side.b), p, q)
 }
 
 // The heart of the argument. A step that leaves one face of a patch enters another, so as many

@@ -157,7 +157,7 @@ fn first_within(outline: Outline, start: Point, end: Point) -> Point? {
   }
 
   prove every edge in 0..outline.corners.size {
-    if outline.depth(edge, at) < 0 { misses(outline, at, end) }
+    if outline.depth(edge, at) < 0 { stays_outside(outline, at, end) }
   } by {
     is_shut_out(outline, edge, at, end)
   }

@@ -217,7 +217,7 @@ proof fn comes_later(
   }
 }
 
-spec fn misses(outline: Outline, start: Point, end: Point) -> Bool {
+spec fn stays_outside(outline: Outline, start: Point, end: Point) -> Bool {
   every p: Point {
     if is_on(p, start, end) { not outline.encloses(p) }
   }
@@ -226,7 +226,7 @@ spec fn misses(outline: Outline, start: Point, end: Point) -> Bool {
 proof fn is_shut_out(outline: Outline, edge: Int, start: Point, end: Point) {
   require 0 <= edge < outline.corners.size
   require outline.depth(edge, start) < 0, outline.depth(edge, end) < 0
-  claim misses(outline, start, end)
+  claim stays_outside(outline, start, end)
 
   prove every p: Point {
     if is_on(p, start, end) { outline.depth(edge, p) < 0 }

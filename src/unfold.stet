@@ -94,7 +94,7 @@ fn cure_by_chains(
       if not mesh.has(fold) { continue }
       for side in sides_near(mesh, fold) {
         chain = extend(edit mesh, source, target, Chain { flips_left: length }, side) else continue
-        changed.extend(chain.rim)
+        changed.extend(chain.border)
         break
       }
     }
@@ -132,10 +132,10 @@ fn sides_near(mesh: Mesh, fold: Face) -> List<Face> {
   fold.rotations() + mesh.neighbors(fold).flat_map(neighbor => neighbor.other_sides())
 }
 
-// A chain of flips that's being tried. `rim` has the edges around the faces that it has changed.
-data Chain { flips_left: Int, folds_added: Int = 0, rim: List<Face> = [] }
+// A chain of flips that's being tried. `border` has the edges around the faces that it has changed.
+data Chain { flips_left: Int, folds_added: Int = 0, border: List<Face> = [] }
 
-// Flips the first edge of `side`, and goes on around the chain's rim until there are fewer folds
+// Flips the first edge of `side`, and goes on around the chain's border until there are fewer folds
 // than the chain began with. Returns the whole chain, or none, with the faces as they were.
 fn extend(edit mesh: Mesh, source: Sheet, target: Sheet, chain: Chain, side: Face) -> Chain? {
   decreases chain.flips_left
@@ -149,13 +149,13 @@ fn extend(edit mesh: Mesh, source: Sheet, target: Sheet, chain: Chain, side: Fac
     folds_added: chain.folds_added
       + count_folds(flip.after, target)
       - count_folds(flip.before, target),
-    rim: flip.after.flat_map(new_face => new_face.other_sides()) + chain.rim,
+    border: flip.after.flat_map(new_face => new_face.other_sides()) + chain.border,
   }
 
   if longer.folds_added >= 0 and longer.flips_left <= 0 { return none }
   mesh.apply(flip)
   if longer.folds_added < 0 { return longer }
-  for next in longer.rim {
+  for next in longer.border {
     // allow(deep-input): `flips_left` starts at no more than `longest_chain`.
     if extend(edit mesh, source, target, longer, next) is some(whole) { return whole }
   }

@@ -55,14 +55,14 @@ pub proof fn nudge_keeps_side(a: Vector, b: Vector, p: Vector, toward: Vector, w
 }
 
 // Whether p is strictly inside a counterclockwise triangle.
-pub spec fn is_within(a: Vector, b: Vector, c: Vector, p: Vector) -> Bool {
+pub spec fn is_inside_triangle(a: Vector, b: Vector, c: Vector, p: Vector) -> Bool {
   det(a, b, p) > 0 and det(b, c, p) > 0 and det(c, a, p) > 0
 }
 
 // Returns 1 if the step from p to q crosses the edge from a to b leftward, -1 if it does so
 // rightward, and otherwise 0. An end of the edge that's in line with the step counts as to its
 // right.
-pub spec fn crossing(a: Vector, b: Vector, p: Vector, q: Vector) -> Int {
+pub spec fn crossing_sign(a: Vector, b: Vector, p: Vector, q: Vector) -> Int {
   if (det(p, q, a) > 0) == (det(p, q, b) > 0) { return 0 }
   Int(det(a, b, q) > 0) - Int(det(a, b, p) > 0)
 }
@@ -72,8 +72,8 @@ pub proof fn crossings_add_up(a: Vector, b: Vector, c: Vector, p: Vector, q: Vec
   require det(a, b, c) > 0, a.scale > 0, b.scale > 0, c.scale > 0, p.scale > 0, q.scale > 0
   require det(a, b, p) != 0, det(b, c, p) != 0, det(c, a, p) != 0
   require det(a, b, q) != 0, det(b, c, q) != 0, det(c, a, q) != 0
-  claim Int(is_within(a, b, c, q)) - Int(is_within(a, b, c, p))
-    == crossing(a, b, p, q) + crossing(b, c, p, q) + crossing(c, a, p, q)
+  claim Int(is_inside_triangle(a, b, c, q)) - Int(is_inside_triangle(a, b, c, p))
+    == crossing_sign(a, b, p, q) + crossing_sign(b, c, p, q) + crossing_sign(c, a, p, q)
 
   // p is on the step's line, so the corners' distances from that line cancel under its weights.
   cramer(a, b, c, p, p, q)

@@ -1,7 +1,7 @@
 // A warp: one mesh, laid out on the source and on the target.
 //
-// The mesh fills a convex frame, its rim is stretched edge by edge onto another, and every face is
-// upright on both sides. Together those make the warp one-to-one.
+// The mesh fills a convex frame, that frame is stretched edge by edge onto another, and every face
+// is upright on both sides. Together those make the warp one-to-one.
 
 import ./frame { Frame, Landmark }
 import ./image { carry_in, is_image }

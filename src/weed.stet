@@ -44,7 +44,8 @@ pub fn weed_landmarks(framing: Framing, landmarks: [Landmark], tolerance: Fracti
 
     identical(result.frame, frame)
       and identical(result.warp, Warp(result.frame, survivors))
-      and check_landmarks(framing, survivors).all(finding => is_within(finding, tolerance))
+      and check_landmarks(framing, survivors)
+        .all(finding => is_within_tolerance(finding, tolerance))
   }
 
   // So each kept landmark either has a miss within the tolerance or is unchecked, and never both.
@@ -143,7 +144,7 @@ fn judge(framing: Framing, landmarks: [Landmark], tolerance: Fraction, recheck: 
 }
 
 fn is_too_far(finding: Finding, tolerance: Fraction) -> Bool {
-  claim result == not is_within(finding, tolerance)
+  claim result == not is_within_tolerance(finding, tolerance)
 
   finding.miss is some(miss) and miss.squared_length.compare(tolerance.mul(tolerance)) > 0
 }
@@ -180,7 +181,7 @@ spec fn lists_each_once(findings: [Finding], count: Int) -> Bool {
 }
 
 // Whether the finding has no miss, or one that's no longer than the tolerance.
-spec fn is_within(finding: Finding, tolerance: Fraction) -> Bool {
+spec fn is_within_tolerance(finding: Finding, tolerance: Fraction) -> Bool {
   miss = finding.miss else return true
   (top, bottom) = (tolerance.numerator.value(), tolerance.denominator.value())
   miss.squared_length.numerator.value() * bottom * bottom

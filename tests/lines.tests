@@ -17,8 +17,8 @@ test "a line through a landmark gets one vertex there" {
 }
 
 test "a line along the frame, or one with no length, gets no more vertices" {
-  rim = points([(0, 0), (12, 0), (12, 12), (0, 12), (0, 0)])
-  still = each(rim, points([]), points([(0, 5)]), points([(0, 5), (0, 5), (0, 5)]))
+  lap = points([(0, 0), (12, 0), (12, 12), (0, 12), (0, 0)])
+  still = each(lap, points([]), points([(0, 5)]), points([(0, 5), (0, 5), (0, 5)]))
   expect pyramid().forward_line(still) == still
 }
 
