@@ -63,6 +63,9 @@ fn check_anchor(mesh: Mesh, sheet: Sheet, faces: [Face]) -> Bool {
   true
 }
 
+// No code or proof calls the next two lemmas, but don't remove them. They're the proof of what
+// README.md promises: that the triangles cover the frame, with no gap and no overlap.
+
 // There's no gap: some face covers each point within the outline.
 pub proof fn has_no_gap(mesh: Mesh, sheet: Sheet, p: Point) {
   require is_tiling(mesh, sheet), sheet.outline.encloses(p)

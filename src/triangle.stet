@@ -102,27 +102,6 @@ pub proof fn Triangle.holds_by_edges(self, p: Point, sense: Int) {
   }
 }
 
-// A corner corresponds to its partner, and to no other point.
-pub proof fn corners_land(from: Triangle, p: Point, to: Triangle, q: Point) {
-  require from.area() != 0, to.area() != 0, corresponds(from, p, to, q)
-  claim if p == from.a { q.coincides(to.a) }
-  claim if p == from.b { q.coincides(to.b) }
-  claim if p == from.c { q.coincides(to.c) }
-
-  if p == from.a { image_is_unique(from, from.a, to, q, to.a) }
-  if p == from.b { image_is_unique(from, from.b, to, q, to.b) }
-  if p == from.c { image_is_unique(from, from.c, to, q, to.c) }
-}
-
-// Carrying a point there and back restores it exactly.
-pub proof fn round_trip(from: Triangle, p: Point, to: Triangle, there: Point, back: Point) {
-  require from.area() != 0, to.area() != 0
-  require corresponds(from, p, to, there), corresponds(to, there, from, back)
-  claim back.coincides(p)
-
-  image_is_unique(to, there, from, back, p)
-}
-
 // A point lands in the second triangle exactly when it started in the first.
 pub proof fn inside_stays_inside(from: Triangle, p: Point, to: Triangle, q: Point) {
   require from.area() != 0, to.area() != 0, corresponds(from, p, to, q)

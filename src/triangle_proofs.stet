@@ -3,6 +3,7 @@
 part of triangle
 
 import big { multiply_both_sides }
+import ./vector { sign_of_product }
 
 proof fn cancel(factor: Int, a: Int, b: Int) {
   require factor != 0, factor * a == factor * b
@@ -109,10 +110,6 @@ proof fn keeps_side(from: Triangle, p: Point, to: Triangle, q: Point) {
   sign_of_product(to.area(), q.scale.value())
   sign_of_product(from.share(p), to.total(q))
   sign_of_product(to.share(q), from.total(p))
-}
-
-proof fn sign_of_product(a: Int, b: Int) {
-  claim (a * b).sign() == if b > 0 { a.sign() } else if b < 0 { -a.sign() } else { 0 }
 }
 
 proof fn stays_on_edge(from: Triangle, p: Point, to: Triangle, q: Point) {
