@@ -1,12 +1,14 @@
 // Carries a polyline from one sheet to the other, with a vertex wherever it crosses between faces.
 
-import ./crossing
+import ./crossing_proofs
 import ./image { carries, carry_in, is_image }
 import ./mesh { Face, Mesh }
 import ./point { Point, intersection }
 import ./rim { Rim }
 import ./sheet { Sheet }
 import ./tiling { is_tiling }
+
+part polyline_proofs
 
 // The line has to be within the outline.
 pub fn carry_line(mesh: Mesh, from: Sheet, to: Sheet, line: [Point]) -> List<Point> {
@@ -92,7 +94,7 @@ fn carry_segment(
 
   // `at` is the point of the segment that has been reached.
   spec var at = start
-  proof crossing.ends_are_between(start, end)
+  proof crossing_proofs.ends_are_between(start, end)
   var face = first
   while from.exit(face, start, end) is some(exit) {
     invariant at.is_between(start, end)
@@ -104,7 +106,7 @@ fn carry_segment(
 
     spec previous = vertices[vertices.size - 1]
     proof image.carries_from_any_edge(mesh, face, exit, from, at, to, previous)
-    proof crossing.crosses_at_exit(from, exit, start, end, at, meeting)
+    proof crossing_proofs.crosses_at_exit(from, exit, start, end, at, meeting)
     proof from.holds_what_it_covers(exit, meeting)
     proof straight_in_face(mesh, exit, from, start, end, to, at, previous, meeting, bend)
     proof image.carries_across(mesh, exit, next, from, meeting, to, bend)
@@ -131,6 +133,8 @@ fn carry_segment(
   vertices.push(last)
   face
 }
+
+// The claims are written in terms of these definitions, which are never compiled.
 
 // Whether `vertices` is the true image of a polyline. It has the images of the line's own vertices,
 // in order, and between each two of them it follows the segment that they're the ends of.
@@ -196,47 +200,4 @@ spec fn carries_to(
   any p: Point {
     p.is_between(start, end) and carries(mesh, face, from, p, to, q)
   }
-}
-
-proof fn straight_in_face(
-  mesh: Mesh,
-  face: Face,
-  from: Sheet,
-  start: Point,
-  end: Point,
-  to: Sheet,
-  p: Point,
-  q: Point,
-  next_p: Point,
-  next_q: Point,
-) {
-  require p.is_between(start, end), carries(mesh, face, from, p, to, q)
-  require next_p.is_between(start, end), carries(mesh, face, from, next_p, to, next_q)
-  claim is_straight(mesh, from, start, end, to, q, next_q)
-}
-
-proof fn trace_grows(
-  mesh: Mesh,
-  from: Sheet,
-  line: [Point],
-  to: Sheet,
-  vertices: [Point],
-  done: Int,
-) {
-  require line.size >= 2, 1 <= done < vertices.size
-  require is_traced(mesh, from, line[..line.size - 1], to, vertices[..done])
-  require is_image(mesh, from, line[line.size - 1], to, vertices[vertices.size - 1])
-  require every i in done..vertices.size {
-    is_straight(
-      mesh,
-      from,
-      line[line.size - 2],
-      line[line.size - 1],
-      to,
-      vertices[i - 1],
-      vertices[i],
-    )
-  }
-
-  claim is_traced(mesh, from, line, to, vertices)
 }

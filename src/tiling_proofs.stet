@@ -5,7 +5,7 @@
 
 part of tiling
 
-import ./vector {
+import ./vector_proofs {
   Vector, cramer, crossing_sign, crossings_add_up, det, det_is_area, det_symmetries,
   nudge_keeps_side, sign_of_product,
 }

@@ -3,7 +3,7 @@
 part of triangle
 
 import big { multiply_both_sides }
-import ./vector { sign_of_product }
+import ./vector_proofs { sign_of_product }
 
 proof fn cancel(factor: Int, a: Int, b: Int) {
   require factor != 0, factor * a == factor * b

@@ -1,7 +1,7 @@
 // Cuts a polyline where it meets an outline, and leaves off what's outside.
 
 import big { Integer }
-import ./crossing
+import ./crossing_proofs
 import ./outline { Outline }
 import ./point { Point, Weights, intersection }
 

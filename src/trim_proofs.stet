@@ -28,7 +28,7 @@ spec fn weighted(weights: Weights, at_start: Integer, at_end: Integer) -> Int {
 proof fn ends_are_on(start: Point, end: Point) {
   claim is_on(start, start, end) and is_on(end, start, end)
 
-  crossing.ends_are_between(start, end)
+  crossing_proofs.ends_are_between(start, end)
 }
 
 proof fn either_way(p: Point, start: Point, end: Point) {
@@ -158,7 +158,7 @@ proof fn depth_of_mean(
     == (weights.start * outline.depth(edge, start) + weights.end * outline.depth(edge, end)).sign()
 
   spec next = if edge + 1 < outline.corners.size { edge + 1 } else { 0 }
-  crossing.side_of_mean(
+  crossing_proofs.side_of_mean(
     outline.sense,
     outline.corners[edge],
     outline.corners[next],

@@ -3,7 +3,7 @@
 import ./mesh { Face }
 import ./point { Point, Weights, area, area_along }
 import ./sheet { Sheet }
-import ./vector { sign_of_product }
+import ./vector_proofs { sign_of_product }
 
 // If the line from `start` to `end` meets a face, then it crosses the face's exit between its own
 // ends, and between that edge's.
