@@ -34,14 +34,8 @@ pub fn Frame.new(corners: [Landmark]) -> Frame fails FrameError {
   }
 
   (ordered, source) = in_frame_order(corners, corner => corner.source)
-  Frame.stretching(source, ordered.map(corner => corner.target))
-}
-
-// Makes the frame that takes each of the source's corners to the partner in the same place.
-fn Frame.stretching(take source: Outline, partners: [Point]) -> Frame fails FrameError {
-  proved require source.sense == 1, partners.size == source.corners.size
-
-  Frame { source, target: Outline.of(partners) else fail :target_not_convex }
+  target = Outline.of(ordered.map(corner => corner.target)) else fail :target_not_convex
+  Frame { source, target }
 }
 
 // Returns the outline that any frame with these corners has on the source.

@@ -3,7 +3,7 @@
 
 part of frame
 
-import ./least_squares { Affine, Sums }
+import ./least_squares { Sums }
 
 // Makes a frame from its corners on the source. A corner that's a landmark's source takes that
 // landmark's target, unless the landmarks there disagree. The other partners come from the one
@@ -36,64 +36,46 @@ pub fn Frame.fitted(corners: [Point], landmarks: [Landmark]) -> Frame fails Fram
     every p in corners { sums_of(landmarks).spread().is_near(p) }
   }
 
-  Fitter(corners, landmarks).frame()
+  fit_frame(corners, sums_of(landmarks), landmarks_on(corners, landmarks))
 }
 
-// All that it takes to fit a frame to some landmarks. One can be taken out again, so the frame for
-// all but a few is found without visiting the rest.
-pub type Fitter {
-  corners: List<Point>,
-  // These are of all the landmarks.
-  sums: Sums,
-  // Just the landmarks whose source is a corner, since those may give it its partner.
-  on_corners: List<Landmark>,
-}
-
-pub fn Fitter.new(corners: [Point], landmarks: [Landmark]) -> Fitter {
-  corner_set = Set.of(corners)
-  on_corners = landmarks.filter(pair => corner_set.has(pair.source))
-  Fitter { corners, sums: sums_of(landmarks), on_corners }
-}
-
-// Takes out one of the landmarks, and any copies of it.
-pub fn Fitter.remove(edit self, pair: Landmark) {
-  @sums.remove(pair.source, pair.target)
-  @on_corners.retain(other => other != pair)
-}
-
-// The order of these tests decides which error a frame with several faults gets.
-pub fn Fitter.frame(self) -> Frame fails FrameError {
+// `sums` are of all the landmarks, and `on_corners` has just those whose source is a corner. The
+// order of the tests decides which error a frame with several faults gets.
+fn fit_frame(corners: [Point], sums: Sums, on_corners: [Landmark]) -> Frame fails FrameError {
   claim if succeeds {
-    every p: Point { result.source.corners.has(p) == @corners.has(p) }
+    every p: Point { result.source.corners.has(p) == corners.has(p) }
   }
 
   claim if succeeds {
-    every landmark in @on_corners {
-      if @corners.has(landmark.source) and is_undisputed(@on_corners, landmark) {
+    every landmark in on_corners {
+      if corners.has(landmark.source) and is_undisputed(on_corners, landmark) {
         result.has_corner(landmark)
       }
     }
   }
 
   claim if succeeds {
-    every p in @corners { @sums.spread().is_near(p) }
+    every p in corners { sums.spread().is_near(p) }
   }
 
-  transform = @sums.best_transform() else fail :no_fit
-  source = source_outline(@corners)
+  transform = sums.best_transform() else fail :no_fit
+  source = source_outline(corners)
 
   // That's no fit, even if landmarks would give every corner a better partner.
   if transform.flattens() { fail :no_fit }
 
-  frame = Frame.stretching(source, partners_of(source.corners, @on_corners, transform))
-  spread = @sums.spread()
-  if not @corners.all(corner => spread.reaches(corner)) { fail :no_fit }
-  frame
+  estimates = source.corners.map(corner => transform.apply(corner))
+  partners = prefer_landmarks(source.corners, estimates, on_corners)
+  target = Outline.of(partners) else fail :target_not_convex
+
+  spread = sums.spread()
+  if not corners.all(corner => spread.reaches(corner)) { fail :no_fit }
+  Frame { source, target }
 }
 
-// A corner takes the target of the landmarks that are on it, if there are any and they agree.
-// Otherwise it follows the transform.
-fn partners_of(corners: [Point], landmarks: [Landmark], transform: Affine) -> List<Point> {
+// Returns each corner's partner. That's the target of the landmarks on it, if there are any and
+// they agree, and otherwise its estimate.
+fn prefer_landmarks(corners: [Point], estimates: [Point], landmarks: [Landmark]) -> List<Point> {
   claim result.size == corners.size
   claim every i, corner in corners {
     every landmark in landmarks {
@@ -104,10 +86,23 @@ fn partners_of(corners: [Point], landmarks: [Landmark], transform: Affine) -> Li
   }
 
   by_source = landmarks.group_by(pair => pair.source)
-  corners.map(corner => {
-    given = by_source.get(corner) else return transform.apply(corner)
-    if given.all(pair => pair == given[0]) { given[0].target } else { transform.apply(corner) }
+  List.filled_by(corners.size, i => {
+    given = by_source.get(corners[i]) else return estimates[i]
+    if given.all(pair => pair == given[0]) { given[0].target } else { estimates[i] }
   })
+}
+
+fn landmarks_on(corners: [Point], landmarks: [Landmark]) -> List<Landmark> {
+  // This is just what `Frame.fitted` needs. With a wider claim its search is long, and could run
+  // out in a program that imports the package.
+  claim every landmark in landmarks {
+    if corners.has(landmark.source) and is_undisputed(landmarks, landmark) {
+      result.has(landmark) and is_undisputed(result, landmark)
+    }
+  }
+
+  corner_set = Set.of(corners)
+  landmarks.filter(pair => corner_set.has(pair.source))
 }
 
 // A repeated landmark counts once.
@@ -116,6 +111,23 @@ fn sums_of(landmarks: [Landmark]) -> Sums {
   for pair in Set.of(landmarks) { sums.add(pair.source, pair.target) }
   sums
 }
+
+// Keeps what `fit_frame` needs while landmarks are taken out, so that the frame for all but a few
+// is found without visiting the rest.
+pub type Fitter { corners: List<Point>, sums: Sums, on_corners: List<Landmark> }
+
+pub fn Fitter.new(corners: [Point], landmarks: [Landmark]) -> Fitter {
+  Fitter { corners, sums: sums_of(landmarks), on_corners: landmarks_on(corners, landmarks) }
+}
+
+// Takes out one of the landmarks, and any copies of it.
+pub fn Fitter.remove(edit self, pair: Landmark) {
+  @sums.remove(pair.source, pair.target)
+  @on_corners.retain(other => other != pair)
+}
+
+// The same as `Frame.fitted`, for the landmarks that remain.
+pub fn Fitter.frame(self) -> Frame fails FrameError { fit_frame(@corners, @sums, @on_corners) }
 
 // Whether all the landmarks with this one's source agree about its target.
 spec fn is_undisputed(landmarks: [Landmark], landmark: Landmark) -> Bool {
