@@ -1,6 +1,7 @@
 import ./outline { Outline }
 import ./point { Point }
-import /tests/fixtures { Spot, hexagon, square }
+import /tests/fixtures { hexagon, square }
+import /tests/spots { Spot }
 
 fn expect_delaunay(corners: [Point], sources: [Point]) {
   outline = Outline.of(corners) else panic("it's convex")

@@ -1,4 +1,4 @@
-import /tests/fixtures { Spot }
+import /tests/spots { Spot }
 
 // By definition, every corner is strictly on the same side of each edge that it isn't an end of.
 fn is_strictly_convex(corners: [Point]) -> Bool {

@@ -1,7 +1,8 @@
 import ./delaunay { triangulate }
 import ./fraction { Fraction }
 import ./outline { Outline }
-import /tests/fixtures { Spot, points }
+import /tests/fixtures { points }
+import /tests/spots { Spot }
 
 fn transposed(p: Point) -> Point { Point(p.y(), p.x()) }
 

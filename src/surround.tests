@@ -1,6 +1,7 @@
 import ./frame { rectangle }
 import ./outline { Outline }
-import /tests/fixtures { Spot, hexagon, points, square }
+import /tests/fixtures { hexagon, points, square }
+import /tests/spots { Spot }
 
 // Expects the face around each point to be Delaunay, whether or not that point is a vertex.
 fn expect_surrounded(corners: [Point], sources: [Point], probes: [Point]) {

@@ -3,12 +3,6 @@
 
 import rubbersheet { Frame, Landmark, Point, Warp, rectangle }
 
-// A point for a test to generate, on the grid from (0, 0) to (side, side). On a small grid, points
-// often repeat, fall in line, share a circle or lie on the frame.
-pub data Spot<side> { x: Int where 0 <= it <= side, y: Int where 0 <= it <= side }
-
-pub fn Spot.point(self) -> Point { Point.at(@x, @y) }
-
 pub fn points(pairs: [(Int, Int)]) -> List<Point> { pairs.map(((x, y)) => Point.at(x, y)) }
 
 // Returns (0, 0), (side, 0), (side, side) and (0, side).

@@ -1,9 +1,10 @@
 // Warping a polyline that's within the frame.
 
 import rubbersheet { Fraction, Outside, Point, Warp }
-import ./fixtures { Spot, points, pyramid }
+import ./fixtures { points, pyramid }
 import ./model
 import ./scenes { Scene }
+import ./spots { Spot }
 
 test "a line bends where it crosses between triangles" {
   bent = points([(0, 3), (4, 2), (10, 2), (12, 3)])

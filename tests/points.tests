@@ -1,9 +1,10 @@
 // Building a warp, and mapping points through it.
 
 import rubbersheet { Fraction, Frame, Landmark, Outside, Point, Warp }
-import ./fixtures { Spot, landmark, pinned_square }
+import ./fixtures { landmark, pinned_square }
 import ./model
 import ./scenes { Scene }
+import ./spots { Spot }
 
 test "a point moves by its share of a landmark's move" {
   warp = Warp(pinned_square(12), [landmark(6, 6, 7, 4)])

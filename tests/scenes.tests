@@ -3,8 +3,9 @@
 
 import random
 import rubbersheet { Fraction, Frame, Landmark, Piece, Point, Refusal, Warp, rectangle }
-import ./fixtures { Spot, points, square }
+import ./fixtures { points, square }
 import ./model
+import ./spots { Spot }
 
 pub data Move { from: Spot<8>, right: Int where -3 <= it <= 3, up: Int where -3 <= it <= 3 }
 

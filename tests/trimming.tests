@@ -2,9 +2,10 @@
 
 import random
 import rubbersheet { Fraction, Frame, Outside, Point, Trimmed, Warp }
-import ./fixtures { Spot, landmark, pinned_square, points, pyramid }
+import ./fixtures { landmark, pinned_square, points, pyramid }
 import ./model
 import ./scenes { Scene, Shape }
+import ./spots { Spot }
 
 fn trimmed(parts: [List<(Int, Int)>], left_off: [(Int, Int)]) -> Trimmed {
   Trimmed { parts: parts.map(part => points(part)), left_off: points(left_off) }

@@ -1,6 +1,7 @@
 import ../fraction { Fraction }
 import ../point { turn }
-import /tests/fixtures { Spot, square }
+import /tests/fixtures { square }
+import /tests/spots { Spot }
 
 fn sums_of_pairs(sources: [Point], targets: [Point]) -> Sums {
   var sums = Sums()
