@@ -44,7 +44,7 @@
 - A landmark that's repeated, or that equals a corner of the frame and its partner, counts once. If
   it offends, each of its indexes is listed.
 - A refusal for a fold can miss a mistyped landmark that only blocks the cure of a fold among good
-  ones, or that drags a fitted frame away from them.
+  ones.
 - The search for cures is local. First it cures all the folds that one flip can, including those
   that another cure opens up. Then it tries chains of up to three flips at and beside each fold, and
   keeps one only if it leaves fewer folds. So a warp can be refused though some very different

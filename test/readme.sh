@@ -7,15 +7,17 @@ example() {
     sh tests/release/expect.sh "$2"
 }
 
-test "$(grep -c '^```stet' README.md)" = 3
+test "$(grep -c '^```stet' README.md)" = 4
 
-example 1 "(20/3, 4/3)
+example 1 "5: too_far
+[]
+(5715, 2395)
+(350, 300)
+[(10795/2, 4815/2), (5715, 2395), (18070/3, 7160/3)]"
+
+example 2 "(20/3, 4/3)
 (6, 2)
 [(0, 3), (4, 2), (10, 2), (12, 3)]"
-
-example 2 "[[(0, 3), (4, 2), (7, 2)]]
-[(-6, 3)]
-[[(8, 4), (12, 6)], [(6, 12), (8, 4)]]"
 
 example 3 "4 is (9900, 0) from (1100, 1920)
 0 is (-6378075/662, 0) from (7066555/662, 1960)
@@ -27,3 +29,7 @@ example 3 "4 is (9900, 0) from (1100, 1920)
 [0, 1, 2, 3, 5]
 []
 (1100, 1920)"
+
+example 4 "[[(0, 3), (4, 2), (7, 2)]]
+[(-6, 3)]
+[[(8, 4), (12, 6)], [(6, 12), (8, 4)]]"
