@@ -113,7 +113,11 @@ proof fn leaves_between_corners(
   depth_at_crossing(a, b, c, start, end)
   size = area_along(sense, a, b, c)
   (past_a, past_b) = (area_along(sense, start, end, a), area_along(sense, start, end, b))
+
+  // Where the line leaves, its depth in the second edge says how it passes b.
   prove mean_depth(sense, b, c, start, end, weights) == past_b * size
+
+  // Its depth in the third says how it passes a.
   prove mean_depth(sense, c, a, start, end, weights) == -(past_a * size)
 
   // The size is positive, so the side on which the line passes a decides that depth's sign.
